@@ -1,0 +1,39 @@
+// A rhythm, and counting around its cycle.
+
+// The search keeps a list with an item for each beat, and no list can be longer than this.
+const max_cycle = 1 << 48
+
+pub type Cycle = Int where 1 <= it <= max_cycle
+
+pub type Rhythm { pub readonly cycle: Cycle, pub readonly beats: List<Int> }
+  claim @beats.size > 0
+  claim every beat in @beats { 0 <= beat < @cycle }
+  claim every i in 0..@beats.size {
+    every j in 0..i { @beats[j] < @beats[i] }
+  }
+
+pub type Mistake = no_beats | outside(beat: Int, cycle: Cycle) | repeated(beat: Int)
+
+pub Mistake is Shown {
+  fn text(self) -> LogLine {
+    match self {
+      :no_beats => "a rhythm needs at least one beat"
+      :outside(beat, cycle) => "beat {beat} is outside the cycle, which runs from 0 to {cycle - 1}"
+      :repeated(beat) => "beat {beat} is given twice"
+    }
+  }
+}
+
+// The struck beats may come in any order.
+pub fn Rhythm.new(cycle: Cycle, struck: [Int]) -> Rhythm {
+  claim if succeeds { result.cycle == cycle and result.beats == struck.sorted() }
+
+  beats = struck.sorted()
+  if beats.is_empty() { fail Mistake.no_beats }
+  for i, beat in beats {
+    if not 0 <= beat < cycle { fail Mistake.outside(beat, cycle) }
+    if i > 0 and beats[i - 1] == beat { fail Mistake.repeated(beat) }
+  }
+
+  Rhythm { cycle, beats }
+}
