@@ -1,0 +1,51 @@
+// Reasons that a rhythm has no canon, which show in its polynomial without any search.
+//
+// Write A(x) for the rhythm, and B(x) for the entries. They make a canon in a cycle of n exactly
+// when A(x)B(x) leaves 1 + x + … + x^(n-1) on division by x^n - 1. So every piece of x^n - 1, apart
+// from Φ1, has to divide A or B.
+import ./primes { powers_dividing, prime_factors }
+import ./rhythm { Rhythm }
+
+pub type Obstacle =
+  // No number of voices strikes as many beats as the cycle has.
+  | uneven
+  // The rhythm lacks these pieces, and entries that have them all come in multiples of `multiple`.
+  | wrong_voice_count(lacking: List<Int>, multiple: Int)
+  // Φ(first) and Φ(second) divide the rhythm, but Φ(first * second) doesn't.
+  | lacks_product(first: Int, second: Int)
+
+// `factors` has the order of each piece of x^n - 1 that divides the rhythm. A rhythm with no
+// obstacle may still have no canon.
+pub fn find_obstacle(rhythm: Rhythm, factors: [Int]) -> Obstacle? {
+  if rhythm.cycle % rhythm.beats.size != 0 { return :uneven }
+  prime_power_obstacle(rhythm, factors) else product_obstacle(rhythm, factors)
+}
+
+// This is Coven and Meyerowitz's condition T1. B(1) is the number of voices, and a piece whose
+// order is a power of p is p at x = 1. So each such piece that's left to B puts a p in that number.
+fn prime_power_obstacle(rhythm: Rhythm, factors: [Int]) -> Obstacle? {
+  voices = rhythm.cycle / rhythm.beats.size
+  for prime in prime_factors(rhythm.cycle) {
+    lacking = powers_dividing(prime, rhythm.cycle).filter(order => not factors.has(order))
+    multiple = prime.pow(lacking.size)
+    if voices % multiple != 0 { return :wrong_voice_count(lacking, multiple) }
+  }
+
+  none
+}
+
+// This is their condition T2. Theorem B2 of "Tiling the integers with translates of one finite set"
+// (1999) shows that it's necessary if the number of strikes has two prime factors. It doesn't cover
+// three or more, so those rhythms have to be left to the search.
+fn product_obstacle(rhythm: Rhythm, factors: [Int]) -> Obstacle? {
+  [p, q] = prime_factors(rhythm.beats.size) else return none
+  for first in powers_dividing(p, rhythm.cycle) {
+    for second in powers_dividing(q, rhythm.cycle) {
+      if factors.has(first) and factors.has(second) and not factors.has(first * second) {
+        return :lacks_product(first, second)
+      }
+    }
+  }
+
+  none
+}
