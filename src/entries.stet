@@ -1,0 +1,92 @@
+// When the voices enter, and which choices of entries are rotations of each other.
+//
+// Entries are kept as a pattern, with a mark for each beat of the cycle. In "x.x.....", voices
+// enter on beats 0 and 2 of eight.
+part proofs/entries
+
+pub const hit: u8 = 'x'
+pub const rest: u8 = '.'
+
+pub spec fn rotated(pattern: [u8], shift: Int) -> [u8] {
+  if 0 <= shift <= pattern.size { pattern[shift..] + pattern[..shift] } else { pattern }
+}
+
+pub spec fn is_rotation(original: [u8], other: [u8]) -> Bool {
+  any shift in 0..original.size { other == rotated(original, shift) }
+}
+
+// Returns the beats on which a voice enters.
+pub fn entry_beats(entries: [u8]) -> List<Int> {
+  claim result == range_list(0, entries.size).filter(beat => entries[beat] == hit)
+
+  var beats = List<Int>()
+  for beat, mark in entries {
+    if mark == hit { beats.push(beat) }
+  }
+
+  beats
+}
+
+// Returns the rotation in which the voices enter earliest, which stands for all the others. That's
+// the greatest, since a hit sorts after a rest.
+fn earliest_rotation(entries: [u8]) -> List<u8> {
+  require entries.size > 0
+  claim is_rotation(entries, result)
+  claim every shift in 0..entries.size { not result.less(rotated(entries, shift)) }
+
+  size = entries.size
+  twice = entries + entries
+  var best = 0
+  for shift in 1..size {
+    invariant 0 <= best < size
+    invariant every tried in 0..shift { not rotated(entries, best).less(rotated(entries, tried)) }
+
+    prove twice[best..best + size] == rotated(entries, best)
+    prove twice[shift..shift + size] == rotated(entries, shift)
+    if twice[best..best + size] < twice[shift..shift + size] { best = shift }
+  }
+
+  prove twice[best..best + size] == rotated(entries, best)
+  copy twice[best..best + size]
+}
+
+spec fn is_earliest(entries: [u8]) -> Bool {
+  every shift in 0..entries.size { not entries.less(rotated(entries, shift)) }
+}
+
+// The canons that have been listed so far.
+pub type Catalog { pub readonly listed: Set<List<u8>> }
+  claim every entries in @listed { is_earliest(entries) }
+
+pub fn Catalog.new() -> Catalog {
+  claim result.listed.is_empty()
+
+  Catalog { listed: Set() }
+}
+
+// Returns the rotation to list, or none if some rotation has been listed already.
+pub fn Catalog.add(edit self, entries: [u8]) -> List<u8>? {
+  require entries.size > 0
+  claim if result is some(added) {
+    is_rotation(entries, added) and @listed.keys() == (old @listed).keys() + [added]
+  } else {
+    identical(self, old self)
+  }
+
+  // Nothing is listed twice, and nothing is turned away unless it's been listed.
+  claim if result is some(added) {
+    every earlier in old @listed { not is_rotation(earlier, added) }
+  }
+
+  claim any listed in @listed { is_rotation(entries, listed) }
+
+  earliest = earliest_rotation(entries)
+  proof best_rotation_is_earliest(entries, earliest)
+  prove every earlier in @listed {
+    if is_rotation(earlier, earliest) { earlier == earliest }
+  } by {
+    only_one_is_earliest(earlier, earliest)
+  }
+
+  if @listed.add(earliest) { earliest } else { none }
+}

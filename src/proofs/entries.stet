@@ -1,0 +1,53 @@
+// Rotation is an equivalence, and each of its classes has just one earliest pattern.
+part of entries
+
+proof fn rotations_add(pattern: [u8], first: Int, second: Int) {
+  require 0 <= first < pattern.size, 0 <= second < pattern.size
+  claim rotated(rotated(pattern, first), second) == rotated(
+    pattern,
+    if first + second < pattern.size { first + second } else { first + second - pattern.size },
+  )
+}
+
+pub proof fn rotation_is_transitive(a: [u8], b: [u8], c: [u8]) {
+  require is_rotation(a, b), is_rotation(b, c)
+  claim is_rotation(a, c)
+
+  prove every first in 0..a.size {
+    if b == rotated(a, first) { is_rotation(a, c) }
+  } by {
+    prove every second in 0..a.size {
+      if c == rotated(b, second) { is_rotation(a, c) }
+    } by {
+      rotations_add(a, first, second)
+    }
+  }
+}
+
+proof fn rotation_is_symmetric(a: [u8], b: [u8]) {
+  require is_rotation(a, b)
+  claim is_rotation(b, a)
+
+  prove every shift in 0..a.size {
+    if b == rotated(a, shift) { is_rotation(b, a) }
+  } by {
+    rotations_add(a, shift, if shift == 0 { 0 } else { a.size - shift })
+  }
+}
+
+proof fn best_rotation_is_earliest(entries: [u8], best: [u8]) {
+  require is_rotation(entries, best)
+  require every shift in 0..entries.size { not best.less(rotated(entries, shift)) }
+  claim is_earliest(best)
+
+  prove every shift in 0..best.size { not best.less(rotated(best, shift)) } by {
+    rotation_is_transitive(entries, best, rotated(best, shift))
+  }
+}
+
+proof fn only_one_is_earliest(a: [u8], b: [u8]) {
+  require is_rotation(a, b), is_earliest(a), is_earliest(b)
+  claim a == b
+
+  rotation_is_symmetric(a, b)
+}
