@@ -37,3 +37,13 @@ pub fn Rhythm.new(cycle: Cycle, struck: [Int]) -> Rhythm {
 
   Rhythm { cycle, beats }
 }
+
+// Returns the beat that comes `steps` after `start`.
+pub fn beat_after(start: Int, steps: Int, cycle: Cycle) -> Int {
+  if start + steps < cycle { start + steps } else { start + steps - cycle }
+}
+
+// Returns how many steps forward it takes to get from `start` to `beat`.
+pub fn distance(start: Int, beat: Int, cycle: Cycle) -> Int {
+  if start <= beat { beat - start } else { beat - start + cycle }
+}
