@@ -1,0 +1,83 @@
+import ./entries { entry_beats }
+import ./model
+
+// A timer that's up once it has been asked so many times.
+type Countdown { looks_left: Int }
+
+Countdown is Timer {
+  fn is_up(edit self) -> Bool {
+    @looks_left -= 1
+    @looks_left < 0
+  }
+}
+
+type Collector { canons: List<List<Int>> = [] }
+
+Collector is Findings {
+  fn factors(self, _dividing: [Int], _others: [Int]) {}
+  fn canon(edit self, _number: Int, pattern: [u8]) { @canons.push(entry_beats(pattern)) }
+}
+
+// Returns the verdict, and the canons that were listed, sorted.
+fn run(
+  rhythm: Rhythm,
+  max_canons: CanonLimit? = none,
+  looks: Int = Int.max_value(),
+) -> (Verdict, List<List<Int>>) {
+  var collector = Collector {}
+  verdict = with Timer = Countdown { looks_left: looks }, Findings = edit collector {
+    solve(rhythm, max_canons)
+  }
+
+  (verdict, collector.canons.sorted())
+}
+
+test "agrees with the model, for every rhythm in a short cycle" {
+  cycle = each(1..=12)
+  for pattern in 1..(1 << cycle) {
+    beats = model.beats_of(pattern)
+    (verdict, listed) = run(Rhythm(cycle, beats))
+    expect listed == model.canons(cycle, beats)
+    expect if listed.is_empty() {
+      verdict is :obstructed(_)
+    } else {
+      verdict == :all_listed(listed.size)
+    }
+  }
+}
+
+test "says that there are more canons only if there are" {
+  rhythm = Rhythm(12, [0, 6])
+  expect model.canons(12, [0, 6]).size == 6
+  (verdict, listed) = run(rhythm, max_canons: 5)
+  expect verdict == :enough(5) and listed.size == 5
+  expect run(rhythm, max_canons: each(6, 7)).0 == :all_listed(6)
+}
+
+// Has the time run out at each moment in turn, and returns the first verdict that beats the timer.
+fn verdict_after_timeouts(rhythm: Rhythm) -> Verdict {
+  var looks = 0
+  loop {
+    (verdict, listed) = run(rhythm, looks: looks)
+    :out_of_time(count) = verdict else {
+      expect looks > 0 and (verdict, listed) == run(rhythm)
+      return verdict
+    }
+
+    expect count == listed.size
+    looks += 1
+  }
+}
+
+// Its 30 strikes have three prime factors, and it meets the first condition but not the second.
+const left_to_the_search: List<Int> = [
+  0, 1, 2, 3, 4, 5, 6, 7, 8, 9, 10, 11, 12, 13, 14, 17, 18, 19, 20, 21, 22, 23, 24, 25, 26, 27, 28,
+  29, 30, 31,
+]
+
+test "running out of time at any moment gives no other verdict" {
+  expect verdict_after_timeouts(Rhythm(12, [0, 6])) == :all_listed(6)
+  expect verdict_after_timeouts(Rhythm(12, [0, 1, 3])) is :obstructed(_)
+  expect verdict_after_timeouts(Rhythm(60, left_to_the_search)) == :nothing_fits
+  expect model.canons(60, left_to_the_search) == []
+}
