@@ -1,14 +1,53 @@
 import cli
 import ./report
 import ./rhythm { Cycle, Rhythm }
+import ./solver { CanonLimit, Findings, Timer, Verdict, solve }
 
 // Finds the entries at which copies of a rhythm strike every beat of a cycle exactly once.
 data Options {
-  beats: List<Int>,  // the beats that the rhythm strikes, counted from 0
-  cycle: Cycle,      // how many beats the cycle has
+  beats: List<Int>,            // the beats that the rhythm strikes, counted from 0
+  cycle: Cycle,                // how many beats the cycle has
+  max_canons: CanonLimit?,     // stop after this many canons
+  time_limit: Duration = 10s,  // stop searching after this long, such as 500ms or 2m
 }
 
-Options is cli.Cli { beats as "BEAT", cycle as "-c --cycle LENGTH" }
+Options is cli.Cli {
+  beats as "BEAT",
+  cycle as "-c --cycle LENGTH",
+  max_canons as "-m --max COUNT",
+  time_limit as "-t --time-limit TIME"
+}
+
+type Deadline { started: MonotonicTime, limit: Duration }
+
+Deadline is Timer {
+  fn is_up(self) -> Bool { Clock.monotonic() - @started >= @limit }
+}
+
+type Printer { rhythm: Rhythm }
+
+Printer is Findings {
+  fn factors(self, dividing: [Int], others: [Int]) {
+    Console.print(report.factors(@rhythm, dividing, others))
+  }
+
+  fn canon(self, number: Int, entries: [u8]) {
+    Console.print("")
+    report.grid(@rhythm, number, entries, line => Console.print(line))
+
+    // The next canon may be a long way off, and a program that reads this one shouldn't wait for
+    // it.
+    _ = Stdout.flush()
+  }
+}
+
+fn exit_code(verdict: Verdict) -> u8 {
+  match verdict {
+    :all_listed(_) | :enough(_) => 0
+    :obstructed(_) | :nothing_fits => 1
+    :out_of_time(_) => 3
+  }
+}
 
 fn main() -> u8 {
   options = cli.read<Options>("interlock") catch e { return cli.report(e) }
@@ -17,5 +56,11 @@ fn main() -> u8 {
   }
 
   Console.print(report.heading(rhythm))
-  0
+  deadline = Deadline { started: Clock.monotonic(), limit: options.time_limit }
+  verdict = with Timer = deadline, Findings = Printer { rhythm } {
+    solve(rhythm, options.max_canons)
+  }
+
+  Console.print("\n{report.conclusion(rhythm, verdict)}")
+  exit_code(verdict)
 }

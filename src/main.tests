@@ -9,10 +9,76 @@ fn expect_refusal(arguments: Str, message: Str) {
   expect run.stderr == "interlock: {message} (see --help)\n"
 }
 
-test "shows the rhythm as a polynomial" with scenarios {
+fn expect_ending(arguments: Str, exit_code: u8, ending: Str) {
+  run = run_command(arguments)
+  expect run.exit_code == exit_code and run.stderr == ""
+  expect run.stdout.split_text("\n\n").last() == "{ending}\n"
+}
+
+test "prints each canon as a grid" with scenarios {
+  expected = """
+    Rhythm:      0 4 in a cycle of 8
+    Polynomial:  1 + x^4
+    Cyclotomic factors of x^8 - 1, apart from Φ1:
+      that divide it:  Φ8
+      that don't:      Φ2 Φ4
+
+    Canon 1: enter on 0 1 2 3
+         01234567
+      0  x...x...
+      1  .x...x..
+      2  ..x...x.
+      3  ...x...x
+
+    Canon 2: enter on 0 1 3 6
+         01234567
+      0  x...x...
+      1  .x...x..
+      3  ...x...x
+      6  ..x...x.
+
+    That's all 2 canons, apart from their rotations.
+    """
   with_tool(() => {
-    expect run_command("--cycle 12 5 0 1")
-      == CommandResult { stdout: "Rhythm:      0 1 5 in a cycle of 12\nPolynomial:  1 + x + x^5\n" }
+    expect run_command("--cycle 8 4 0") == CommandResult { stdout: "{expected}\n" }
+  })
+}
+
+test "explains each obstacle" with scenarios {
+  with_tool(() => {
+    expect_ending("-c 8 0 3 6", 1, """
+      No canon is possible in a cycle of 8.
+      Each voice strikes 3 beats, and 8 isn't a multiple of 3,
+      so any number of voices would collide or leave a gap.
+      """)
+    expect_ending("-c 8 0 1 2 5", 1, """
+      No canon is possible in a cycle of 8.
+      The rhythm's polynomial isn't divisible by Φ4 or Φ8, so the entries' has to be.
+      That takes a multiple of 4 voices, but the cycle has room for exactly 2.
+      """)
+    expect_ending("-c 12 0 1 2 5 6 7", 1, """
+      No canon is possible in a cycle of 12.
+      The rhythm's polynomial is divisible by Φ2 and Φ3, but not by Φ6.
+      With 6 strikes, a canon needs that too (Coven and Meyerowitz's condition T2).
+      """)
+
+    two_runs = List.filled_by(15, beat => "{beat} {beat + 17}").join(" ")
+    expect_ending("-c 60 {two_runs}", 1, """
+      No canon is possible in a cycle of 60.
+      Division didn't settle it, but a full search did: all entries collide or leave a gap.
+      """)
+  })
+}
+
+test "says why the list ends" with scenarios {
+  with_tool(() => {
+    expect_ending("-c 1 0", 0, "That's the only canon, apart from its rotations.")
+    expect_ending("-c 8 0 4 --max 1", 0, "Stopped after 1 canon, as asked. There are more.")
+    expect_ending(
+      "-c 8 0 4 --time-limit 0s",
+      3,
+      "Time ran out before a canon was found. There may be one: try a longer --time-limit.",
+    )
   })
 }
 
