@@ -40,10 +40,27 @@ pub fn Rhythm.new(cycle: Cycle, struck: [Int]) -> Rhythm {
 
 // Returns the beat that comes `steps` after `start`.
 pub fn beat_after(start: Int, steps: Int, cycle: Cycle) -> Int {
+  require 0 <= start < cycle, 0 <= steps < cycle
+  claim result == (start + steps) % cycle
+
   if start + steps < cycle { start + steps } else { start + steps - cycle }
 }
 
 // Returns how many steps forward it takes to get from `start` to `beat`.
 pub fn distance(start: Int, beat: Int, cycle: Cycle) -> Int {
+  require 0 <= start < cycle, 0 <= beat < cycle
+  claim result == steps_between(start, beat, cycle)
+
   if start <= beat { beat - start } else { beat - start + cycle }
+}
+
+pub spec fn steps_between(start: Int, beat: Int, cycle: Int) -> Int {
+  claim if 0 <= start < cycle and 0 <= beat < cycle { result == (beat - start).floor_mod(cycle) }
+
+  if start <= beat { beat - start } else { beat - start + cycle }
+}
+
+// Says whether a voice that enters at `entry` strikes this beat of the cycle.
+pub spec fn Rhythm.strikes(self, entry: Int, beat: Int) -> Bool {
+  @beats.has(steps_between(entry, beat, @cycle))
 }
