@@ -2,7 +2,10 @@
 //
 // It fills the gap that has the fewest ways left to fill it, so that forced entries and dead ends
 // show at once. It goes a step at a time, and leaves it to its caller to watch the clock.
-import ./board { Board, Choice }
+part proofs/search
+
+import ./board { Board, Choice, collide }
+import ./canon { has_no_collision, is_canon, is_struck, plays }
 import ./entries { hit, rest }
 import ./rhythm { Rhythm }
 
@@ -12,18 +15,80 @@ pub type Search {
   board: Board,
   choices: List<Choice>,  // This is empty once the search has finished.
 }
+  claim every choice in @choices { 0 <= choice.entry < @board.rhythm.cycle }
+  claim is_tallied(@board, @choices)
+  claim voices_keep_apart(@board.rhythm, @choices)
+
+spec fn is_tallied(board: Board, choices: [Choice]) -> Bool {
+  every beat in 0..board.rhythm.cycle {
+    board.strikes[beat] == choices.count(choice => choice.sounds(board.rhythm, beat))
+      and board.blockers[beat] == choices.count(choice => choice.blocks(board.rhythm, beat))
+  }
+}
+
+spec fn voices_keep_apart(rhythm: Rhythm, choices: [Choice]) -> Bool {
+  every first in choices {
+    every second in choices {
+      if first.enters and second.enters and collide(rhythm, first.entry, second.entry) {
+        first.entry == second.entry
+      }
+    }
+  }
+}
+
+spec fn follows(target: [u8], choices: [Choice]) -> Bool {
+  every choice in choices { (target.get(choice.entry) == hit) == choice.enters }
+}
+
+// Says whether the target lies down a branch that backtracking from these choices has yet to take.
+spec fn is_postponed(target: [u8], choices: [Choice]) -> Bool {
+  if choices.size < 2 { return false }
+  earlier = choices[..choices.size - 1]
+  latest = choices[choices.size - 1]
+  is_postponed(target, earlier)
+    or (follows(target, earlier) and latest.enters and target.get(latest.entry) != hit)
+}
+
+pub spec fn Search.rhythm(self) -> Rhythm { @board.rhythm }
+
+// Says whether the search has yet to get past these entries.
+pub spec fn Search.is_ahead(self, target: [u8]) -> Bool {
+  @choices.size > 0 and (follows(target, @choices) or is_postponed(target, @choices))
+}
 
 pub fn Search.new(rhythm: Rhythm) -> Search {
+  claim identical(result.rhythm(), rhythm)
+  claim every target: List<u8> {
+    if target.get(0) == hit { result.is_ahead(target) }
+  }
+
   var search = Search { board: Board(rhythm), choices: [] }
   search.choose(Choice { entry: 0, enters: true })
   search
 }
 
 pub fn Search.step(edit self) -> Step {
+  claim identical(@rhythm(), (old self).rhythm())
+  claim if result is :found(entries) { is_canon(@rhythm(), entries) }
+
+  // The search never gets past a canon without finding it, or finishes with one still ahead.
+  claim every target: List<u8> {
+    if is_canon(@rhythm(), target) and (old self).is_ahead(target) {
+      result is not :finished and (result == :found(target) or @is_ahead(target))
+    }
+  }
+
   if @choices.is_empty() { return :finished }
 
   gap = @board.hardest_gap() else {
     canon = @entry_pattern()
+    proof full_board_is_a_canon(@board, @choices, canon)
+    prove every target: List<u8> {
+      if is_canon(@rhythm(), target) and follows(target, @choices) { target == canon }
+    } by {
+      no_canon_contains_another(@rhythm(), canon, target)
+    }
+
     @backtrack()
     return :found(canon)
   }
@@ -31,15 +96,32 @@ pub fn Search.step(edit self) -> Step {
   if @board.open_entry(gap) is some(entry) {
     @choose(Choice { entry, enters: true })
   } else {
+    prove every target: List<u8> {
+      not (is_canon(@rhythm(), target) and follows(target, @choices))
+    } by {
+      dead_end_has_no_canon(@board, @choices, gap, target)
+    }
+
     @backtrack()
   }
 
   :searching
 }
 
+spec fn marks_voices(pattern: [u8], choices: [Choice]) -> Bool {
+  every entry, mark in pattern {
+    mark
+      == if any choice in choices { choice.enters and choice.entry == entry } { hit } else { rest }
+  }
+}
+
 fn Search.entry_pattern(self) -> List<u8> {
+  claim result.size == @board.rhythm.cycle and marks_voices(result, @choices)
+
   var pattern = List.filled(@board.rhythm.cycle, rest)
-  for choice in @choices {
+  for i, choice in @choices {
+    invariant pattern.size == @board.rhythm.cycle and marks_voices(pattern, @choices[..i])
+
     if choice.enters { pattern[choice.entry] = hit }
   }
 
@@ -49,7 +131,17 @@ fn Search.entry_pattern(self) -> List<u8> {
 // Takes out the latest voice, and rules out its entry. The first voice's is never ruled out, since
 // any canon can be rotated to have a voice on beat 0.
 fn Search.backtrack(edit self) {
+  claim identical(@rhythm(), (old self).rhythm())
+  claim every target: List<u8> {
+    if is_postponed(target, old @choices) { @is_ahead(target) }
+  }
+
   while not @choices.is_empty() {
+    invariant identical(@rhythm(), (old self).rhythm())
+    invariant every target: List<u8> {
+      if is_postponed(target, old @choices) { is_postponed(target, @choices) }
+    }
+
     undone = @undo()
     if undone.enters and not @choices.is_empty() {
       @choose(Choice { entry: undone.entry, enters: false })
@@ -59,11 +151,26 @@ fn Search.backtrack(edit self) {
 }
 
 fn Search.choose(edit self, choice: Choice) {
+  require 0 <= choice.entry < @board.rhythm.cycle
+  require not choice.enters or @board.blockers[choice.entry] == 0
+  claim identical(@rhythm(), (old self).rhythm()) and @choices == old @choices + [choice]
+
+  prove every made in @choices {
+    if choice.enters { not made.blocks(@rhythm(), choice.entry) }
+  }
+
+  prove every made in @choices {
+    collide(@rhythm(), made.entry, choice.entry) == collide(@rhythm(), choice.entry, made.entry)
+  }
+
+  prove voices_keep_apart(@rhythm(), @choices + [choice])
   @choices.push(choice)
   @board.tally(choice, 1)
 }
 
 fn Search.undo(edit self) -> Choice {
+  claim identical(@rhythm(), (old self).rhythm()) and old @choices == @choices + [result]
+
   choice = @choices.pop() else panic("there's a choice to undo")
   @board.tally(choice, -1)
   choice

@@ -1,0 +1,31 @@
+// What a canon is. The program's claims are stated in these terms.
+part proofs/canon
+
+import ./entries { hit, is_rotation, rest, rotated }
+import ./rhythm { Rhythm, steps_between }
+
+pub spec fn is_canon(rhythm: Rhythm, entries: [u8]) -> Bool {
+  entries.size == rhythm.cycle
+    and every mark in entries { mark == hit or mark == rest }
+    and every beat in 0..rhythm.cycle { is_struck(rhythm, entries, beat) }
+    and every beat in 0..rhythm.cycle { has_no_collision(rhythm, entries, beat) }
+}
+
+// Says whether a voice enters at `entry`, and strikes this beat.
+pub spec fn plays(rhythm: Rhythm, entries: [u8], entry: Int, beat: Int) -> Bool {
+  entries.get(entry) == hit and rhythm.strikes(entry, beat)
+}
+
+pub spec fn is_struck(rhythm: Rhythm, entries: [u8], beat: Int) -> Bool {
+  any entry in 0..rhythm.cycle { plays(rhythm, entries, entry, beat) }
+}
+
+pub spec fn has_no_collision(rhythm: Rhythm, entries: [u8], beat: Int) -> Bool {
+  every first in 0..rhythm.cycle {
+    every second in 0..rhythm.cycle {
+      if plays(rhythm, entries, first, beat) and plays(rhythm, entries, second, beat) {
+        first == second
+      }
+    }
+  }
+}
