@@ -58,6 +58,10 @@ spec fn is_earliest(entries: [u8]) -> Bool {
 pub type Catalog { pub readonly listed: Set<List<u8>> }
   claim every entries in @listed { is_earliest(entries) }
 
+pub spec fn Catalog.covers(self, entries: [u8]) -> Bool {
+  any listed in @listed { is_rotation(entries, listed) }
+}
+
 pub fn Catalog.new() -> Catalog {
   claim result.listed.is_empty()
 
@@ -78,7 +82,10 @@ pub fn Catalog.add(edit self, entries: [u8]) -> List<u8>? {
     every earlier in old @listed { not is_rotation(earlier, added) }
   }
 
-  claim any listed in @listed { is_rotation(entries, listed) }
+  claim @covers(entries)
+  claim every other: List<u8> {
+    if (old self).covers(other) { @covers(other) }
+  }
 
   earliest = earliest_rotation(entries)
   proof best_rotation_is_earliest(entries, earliest)

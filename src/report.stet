@@ -35,6 +35,12 @@ pub fn factors(rhythm: Rhythm, dividing: [Int], others: [Int]) -> Text {
 
 // Returns a mark for each beat of the cycle, for the voice with this entry.
 fn voice_row(rhythm: Rhythm, entry: Int) -> List<u8> {
+  require 0 <= entry < rhythm.cycle
+  claim result.size == rhythm.cycle
+  claim every beat, mark in result {
+    mark == if rhythm.strikes(entry, beat) { hit } else { rest }
+  }
+
   var row = List.filled(rhythm.cycle, rest)
   for beat in rhythm.beats { row[beat_after(entry, beat, rhythm.cycle)] = hit }
   row

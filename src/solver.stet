@@ -1,5 +1,8 @@
 // Takes a rhythm through the division and the search, and reaches a verdict.
-import ./entries { Catalog }
+part proofs/solver
+
+import ./canon { is_canon, rotating_keeps_a_canon }
+import ./entries { Catalog, hit, is_rotation }
 import ./obstacles { Obstacle, find_obstacle }
 import ./polynomial { Polynomial }
 import ./primes { divisors }
@@ -26,6 +29,34 @@ pub type Verdict =
   | out_of_time(count: Int)
 
 pub fn solve(rhythm: Rhythm, max_canons: CanonLimit?) -> Verdict {
+  // Each beat is struck by exactly one voice, and no canon is a rotation of an earlier one.
+  claim before Findings.canon(_, shown) { is_canon(rhythm, shown) }
+  claim before Findings.canon(_, shown) {
+    every Findings.canon(_, earlier) returned _ { not is_rotation(earlier, shown) }
+  }
+
+  // Once the time has run out, there's no other verdict.
+  claim (result is :out_of_time(_)) == (Timer.is_up() returned true)
+
+  // A search that finishes has missed nothing.
+  claim if result is :nothing_fits {
+    every target: List<u8> { not is_canon(rhythm, target) }
+  }
+
+  claim if result is :all_listed(_) {
+    every target: List<u8> {
+      if is_canon(rhythm, target) {
+        any Findings.canon(_, shown) returned _ { is_rotation(target, shown) }
+      }
+    }
+  }
+
+  claim if result is :all_listed(total) | :enough(total) | :out_of_time(total) {
+    total == Findings.canon.calls.size
+  }
+
+  claim if result is :enough(total) { max_canons == total }
+
   polynomial = Polynomial(rhythm.beats)
   var dividing = List<Int>(), others = List<Int>()
 
@@ -43,10 +74,29 @@ pub fn solve(rhythm: Rhythm, max_canons: CanonLimit?) -> Verdict {
 fn list_canons(rhythm: Rhythm, max_canons: CanonLimit?) -> Verdict {
   var search = Search(rhythm), catalog = Catalog(), count = 0
   while not Timer.is_up() {
+    invariant identical(search.rhythm(), rhythm)
+    invariant not (Timer.is_up() returned true)
+    invariant count == catalog.listed.size
+    invariant count == Findings.canon.calls.size
+    invariant every Findings.canon(_, shown) returned _ { catalog.listed.has(shown) }
+    invariant every listed in catalog.listed {
+      any Findings.canon(_, shown) returned _ { shown == listed }
+    }
+
+    invariant every target: List<u8> {
+      if is_canon(rhythm, target) and target[0] == hit {
+        search.is_ahead(target) or catalog.covers(target)
+      }
+    }
+
     match search.step() {
       :searching => {}
-      :finished => return if count == 0 { :nothing_fits } else { :all_listed(count) }
-      :found(canon) => if catalog.add(canon) is some(added) {
+      :finished => {
+        proof starting_on_zero_is_enough(rhythm, catalog)
+        return if count == 0 { :nothing_fits } else { :all_listed(count) }
+      }
+      :found(found) => if catalog.add(found) is some(added) {
+        proof rotating_keeps_a_canon(rhythm, found, added)
         if max_canons == count { return :enough(count) }
         count += 1
         Findings.canon(count, added)
