@@ -38,15 +38,10 @@ fn earliest_rotation(entries: [u8]) -> List<u8> {
   twice = entries + entries
   var best = 0
   for shift in 1..size {
-    invariant 0 <= best < size
-    invariant every tried in 0..shift { not rotated(entries, best).less(rotated(entries, tried)) }
-
-    prove twice[best..best + size] == rotated(entries, best)
     prove twice[shift..shift + size] == rotated(entries, shift)
     if twice[best..best + size] < twice[shift..shift + size] { best = shift }
   }
 
-  prove twice[best..best + size] == rotated(entries, best)
   copy twice[best..best + size]
 }
 

@@ -119,9 +119,7 @@ fn Search.entry_pattern(self) -> List<u8> {
   claim result.size == @board.rhythm.cycle and marks_voices(result, @choices)
 
   var pattern = List.filled(@board.rhythm.cycle, rest)
-  for i, choice in @choices {
-    invariant pattern.size == @board.rhythm.cycle and marks_voices(pattern, @choices[..i])
-
+  for choice in @choices {
     if choice.enters { pattern[choice.entry] = hit }
   }
 
@@ -137,7 +135,6 @@ fn Search.backtrack(edit self) {
   }
 
   while not @choices.is_empty() {
-    invariant identical(@rhythm(), (old self).rhythm())
     invariant every target: List<u8> {
       if is_postponed(target, old @choices) { is_postponed(target, @choices) }
     }
@@ -159,11 +156,6 @@ fn Search.choose(edit self, choice: Choice) {
     if choice.enters { not made.blocks(@rhythm(), choice.entry) }
   }
 
-  prove every made in @choices {
-    collide(@rhythm(), made.entry, choice.entry) == collide(@rhythm(), choice.entry, made.entry)
-  }
-
-  prove voices_keep_apart(@rhythm(), @choices + [choice])
   @choices.push(choice)
   @board.tally(choice, 1)
 }

@@ -7,13 +7,8 @@ proof fn clash_means_collision(rhythm: Rhythm, entry: Int, other: Int) {
 
   cycle = rhythm.cycle
   apart = steps_between(entry, other, cycle)
-  prove every beat in 0..cycle {
-    if rhythm.strikes(entry, beat) and rhythm.strikes(other, beat) { is_clash(rhythm, apart) }
-  } by {
-    prove apart
-      == steps_between(steps_between(other, beat, cycle), steps_between(entry, beat, cycle), cycle)
-  }
 
+  // Given two of the rhythm's beats that are this far apart, find where the voices meet.
   prove every first in rhythm.beats {
     every second in rhythm.beats {
       if apart == steps_between(second, first, cycle) { collide(rhythm, entry, other) }
@@ -21,6 +16,5 @@ proof fn clash_means_collision(rhythm: Rhythm, entry: Int, other: Int) {
   } by {
     beat = if entry + first < cycle { entry + first } else { entry + first - cycle }
     prove steps_between(entry, beat, cycle) == first and steps_between(other, beat, cycle) == second
-    prove rhythm.strikes(entry, beat) and rhythm.strikes(other, beat)
   }
 }

@@ -39,7 +39,6 @@ proof fn rotating_keeps_one_strike(rhythm: Rhythm, entries: [u8], shift: Int, be
   cycle = rhythm.cycle
   turned = rotated(entries, shift)
   source = source_of(beat, shift, cycle)
-  prove is_struck(rhythm, entries, source) and has_no_collision(rhythm, entries, source)
   prove every entry in 0..cycle {
     if plays(rhythm, entries, entry, source) { is_struck(rhythm, turned, beat) }
   } by {

@@ -11,12 +11,7 @@ proof fn full_board_is_a_canon(board: Board, choices: [Choice], pattern: [u8]) {
   rhythm = board.rhythm
   prove every beat in 0..rhythm.cycle { is_struck(rhythm, pattern, beat) } by {
     prove any choice in choices { choice.sounds(rhythm, beat) }
-    prove every choice in choices {
-      if choice.sounds(rhythm, beat) { plays(rhythm, pattern, choice.entry, beat) }
-    }
   }
-
-  prove every beat in 0..rhythm.cycle { has_no_collision(rhythm, pattern, beat) }
 }
 
 // An extra voice would strike a beat that the smaller canon already fills.
@@ -31,7 +26,6 @@ proof fn no_canon_contains_another(rhythm: Rhythm, smaller: [u8], larger: [u8]) 
   prove every entry in 0..rhythm.cycle { smaller[entry] == larger[entry] } by {
     beat = (entry + rhythm.beats[0]) % rhythm.cycle
     prove rhythm.strikes(entry, beat)
-    prove is_struck(rhythm, smaller, beat) and has_no_collision(rhythm, larger, beat)
   }
 }
 
@@ -52,11 +46,6 @@ proof fn dead_end_has_no_canon(board: Board, choices: [Choice], gap: Int, target
       if rhythm.strikes(entry, gap) { not plays(rhythm, target, entry, gap) }
     } by {
       prove any choice in choices { choice.blocks(rhythm, entry) }
-      prove every choice in choices {
-        if choice.blocks(rhythm, entry) { target[entry] != hit }
-      }
     }
-
-    prove is_struck(rhythm, target, gap)
   }
 }

@@ -13,11 +13,9 @@ proof fn starting_on_zero_is_enough(rhythm: Rhythm, catalog: Catalog) {
   prove every target: List<u8> {
     if is_canon(rhythm, target) { catalog.covers(target) }
   } by {
-    prove canon.is_struck(rhythm, target, 0)
     if target.find(hit) is some(first) {
       from_zero = entries.rotated(target, first)
       rotating_keeps_a_canon(rhythm, target, from_zero)
-      prove catalog.covers(from_zero)
       prove every listed in catalog.listed {
         if is_rotation(from_zero, listed) { is_rotation(target, listed) }
       } by {
