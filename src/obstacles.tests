@@ -1,5 +1,8 @@
+import random
+import ./entries { entry_beats }
 import ./model
 import ./polynomial { Polynomial }
+import ./search { Search }
 
 fn obstacle_of(cycle: Int, beats: [Int]) -> Obstacle? {
   polynomial = Polynomial(beats)
@@ -28,5 +31,32 @@ test "the same holds for every rhythm of six strikes in 24 beats" {
     if u32(pattern).count_ones() != 6 { continue }
     beats = model.beats_of(pattern)
     expect (obstacle_of(24, beats) is not none) == model.canons(24, beats).is_empty()
+  }
+}
+
+// Returns the entries of the canon that the search finds after skipping so many, or else its last.
+fn some_canon(cycle: Int, beats: [Int], skipped: Int) -> List<Int> {
+  var search = Search(Rhythm(cycle, beats)), found = List<List<u8>>()
+  while found.size <= skipped {
+    match search.step() {
+      :searching => {}
+      :found(canon) => found.push(canon)
+      :finished => break
+    }
+  }
+
+  entry_beats(found.last() else panic("the rhythm has a canon"))
+}
+
+// A canon's rhythm and entries can swap roles, so each canon gives another rhythm that has one.
+test "in a long cycle, a rhythm that has a canon has no obstacle" {
+  cycle = each(36, 60, 72, 108, 120, 144, 180)
+  var rng = random.new(1)
+  for strikes in primes.divisors(cycle) {
+    var beats = List.filled_by(strikes, beat => beat)
+    for _ in 0..20 {
+      beats = some_canon(cycle, beats, rng.below(200))
+      expect obstacle_of(cycle, beats) is none
+    }
   }
 }

@@ -18,11 +18,32 @@ expect_text() {
   grep -qF -- "$2" "$1" || { echo "expected '$2' in $1, but got: $(cat "$1")"; exit 1; }
 }
 
-expect_exit 0 "$PROGRAM" --cycle 12 0 1 5
-expect_text out '1 + x + x^5'
+expect_exit 0 "$PROGRAM" --cycle 72 0 8 16 18 26 34
+expect_text out "That's all 36 canons"
+
+expect_exit 1 "$PROGRAM" --cycle 12 0 1 3
+expect_text out 'No canon is possible'
 
 expect_exit 2 "$PROGRAM" --cycle 12 0 12
 expect_text err 'outside the cycle'
 
 expect_exit 0 "$PROGRAM" --help
 expect_text out usage
+
+# The real clock stops a list of millions, a search for half a million voices, and the division by
+# 17,279 factors.
+expect_exit 3 "$PROGRAM" --time-limit 20ms --cycle 64 0 32
+expect_text out 'Time ran out'
+
+expect_exit 3 "$PROGRAM" --time-limit 100ms --cycle 1000000 0 1
+expect_text out 'There may be one'
+
+expect_exit 3 "$PROGRAM" --time-limit 100ms --cycle 260858031033600 $(seq 0 999)
+expect_text out 'There may be one'
+
+# A canon of 5,000 voices, and the cycle that's slowest to factor.
+expect_exit 0 "$PROGRAM" --time-limit 1m --cycle 10000 0 1
+expect_text out "That's the only canon"
+
+expect_exit 1 "$PROGRAM" --cycle 281474976710597 0 1
+expect_text out "isn't a multiple of 2"
