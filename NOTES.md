@@ -14,3 +14,16 @@
 4. If I'm told that my rhythm is impossible, it has no canon.
 5. If I'm told that the list is complete, no canon is missing from it.
 6. Every row of a grid is my rhythm, starting at that voice's entry.
+
+## Other rules
+- Beats may be given in any order. A beat that's given twice is refused, and so is an empty rhythm.
+- A rhythm that doesn't strike beat 0 keeps its opening rest, and an entry is where that rest begins.
+- A canon is shown in the rotation whose entries come earliest, so one voice always enters on beat 0.
+- A mirror image counts as another canon, unless it's also a rotation.
+- Canons are printed as they're found, in an order that's the same on every run.
+- A rhythm that strikes every beat is a canon of one voice.
+- The time limit includes the time that printing takes, but a grid is never cut short.
+- The clock is read between steps. Starting a search takes time by the square of the strikes, so a
+  rhythm of tens of thousands overruns a short limit: 50,000 take about 20 seconds.
+- A cycle can have up to 2^48 beats. If it's too long to search in the machine's memory, the command
+  says that memory ran out and exits with 102, with no verdict.
