@@ -23,7 +23,7 @@
 - Canons are printed as they're found, in an order that's the same on every run.
 - A rhythm that strikes every beat is a canon of one voice.
 - The time limit includes the time that printing takes, but a grid is never cut short.
-- The clock is read between steps. Starting a search takes time by the square of the strikes, so a
-  rhythm of tens of thousands overruns a short limit: 50,000 take about 20 seconds.
+- The clock is read between steps, and a step takes time by the length of the cycle. So a cycle of a
+  hundred million beats can overrun the limit by about a second.
 - A cycle can have up to 2^48 beats. If it's too long to search in the machine's memory, the command
   says that memory ran out and exits with 102, with no verdict.

@@ -1,6 +1,7 @@
 // The counts that tell a search which beats are still silent, and where a voice could still enter.
 part proofs/board
 
+import ./clashes { Clashes, is_clash, lists_clashes }
 import ./rhythm { Cycle, Rhythm, beat_after, distance, steps_between }
 
 // A decision that a voice enters on a beat, or that none does.
@@ -19,19 +20,11 @@ pub spec fn Choice.blocks(self, rhythm: Rhythm, entry: Int) -> Bool {
   if @enters { collide(rhythm, @entry, entry) } else { @entry == entry }
 }
 
-spec fn is_clash(rhythm: Rhythm, steps: Int) -> Bool {
-  any first in rhythm.beats {
-    any second in rhythm.beats { steps == steps_between(second, first, rhythm.cycle) }
-  }
-}
+// How many counts `catch_up` may change in one call, unless a single voice has more strikes.
+const batch_size = 1 << 16
 
-spec fn lists_clashes(rhythm: Rhythm, clashes: [Int]) -> Bool {
-  every steps in clashes { 0 <= steps < rhythm.cycle }
-    and every i in 0..clashes.size {
-      every j in 0..i { clashes[j] != clashes[i] }
-    }
-    and every steps in 0..rhythm.cycle { clashes.has(steps) == is_clash(rhythm, steps) }
-}
+// An entry that has become blocked, with a change of 1, or open again, with -1.
+data Update { entry: Int, change: Int }
 
 pub type Board {
   pub readonly rhythm: Rhythm,
@@ -43,48 +36,44 @@ pub type Board {
   pub readonly blockers: List<Int>,
   // For each beat, how many of the entries that would fill it are blocked.
   ways_lost: List<Int>,
+  // What `ways_lost` has yet to count.
+  pending: List<Update> = [],
 }
   claim @strikes.size == @rhythm.cycle
     and @blockers.size == @rhythm.cycle
     and @ways_lost.size == @rhythm.cycle
   claim lists_clashes(@rhythm, @clashes)
 
-pub fn Board.new(rhythm: Rhythm) -> Board {
-  claim identical(result.rhythm, rhythm)
-  claim every beat in 0..rhythm.cycle { result.strikes[beat] == 0 and result.blockers[beat] == 0 }
+pub fn Board.new(clashes: Clashes) -> Board {
+  require clashes.is_complete()
+  claim identical(result.rhythm, clashes.rhythm)
+  claim every beat in 0..clashes.rhythm.cycle {
+    result.strikes[beat] == 0 and result.blockers[beat] == 0
+  }
 
+  rhythm = clashes.rhythm
   Board {
     rhythm,
-    clashes: clashing_distances(rhythm),
+    clashes: clashes.list(),
     strikes: List.filled(rhythm.cycle, 0),
     blockers: List.filled(rhythm.cycle, 0),
     ways_lost: List.filled(rhythm.cycle, 0),
   }
 }
 
-fn clashing_distances(rhythm: Rhythm) -> List<Int> {
-  claim lists_clashes(rhythm, result)
+// Does some of the counting that `tally` put off, and says whether that's all done. One choice can
+// block every entry, and to count all that at once would take time by the cycle times the strikes.
+pub fn Board.catch_up(edit self) -> Bool {
+  claim identical(@rhythm, old @rhythm) and @strikes == old @strikes and @blockers == old @blockers
 
-  var distances = Set<Int>()
-  for i, first in rhythm.beats {
-    invariant every steps in distances { 0 <= steps < rhythm.cycle and is_clash(rhythm, steps) }
-    invariant every done in rhythm.beats[..i] {
-      every beat in rhythm.beats { distances.has(steps_between(beat, done, rhythm.cycle)) }
-    }
-
-    spec earlier = distances
-    for j, second in rhythm.beats {
-      invariant every steps in distances { 0 <= steps < rhythm.cycle and is_clash(rhythm, steps) }
-      invariant every steps in earlier { distances.has(steps) }
-      invariant every beat in rhythm.beats[..j] {
-        distances.has(steps_between(beat, first, rhythm.cycle))
-      }
-
-      distances.add(distance(second, first, rhythm.cycle))
-    }
+  var changed = 0
+  while changed < batch_size {
+    update = @pending.pop() else return true
+    add_voice(edit @ways_lost, @rhythm, update.entry, update.change)
+    changed += @rhythm.beats.size
   }
 
-  distances.keys()
+  false
 }
 
 // Returns none if every beat is struck.
@@ -166,7 +155,7 @@ pub fn Board.tally(edit self, choice: Choice, change: Int) {
 fn Board.block(edit self, entry: Int, change: Int) {
   was_open = @blockers[entry] == 0
   @blockers[entry] += change
-  if was_open or @blockers[entry] == 0 { add_voice(edit @ways_lost, @rhythm, entry, change) }
+  if was_open or @blockers[entry] == 0 { @pending.push(Update { entry, change }) }
 }
 
 // Adds `change` to the count of each beat that a voice from this entry strikes.

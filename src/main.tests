@@ -1,4 +1,6 @@
 // These tests run the real main on a simulated machine.
+import clock { FakeClock }
+import system { FakeEnv }
 import server/scenarios { CommandResult, run_command }
 
 fn with_tool(scene: fn()) { scenarios.run(main, autostart: false, scene) }
@@ -92,3 +94,23 @@ test "refuses what isn't a rhythm" with scenarios {
     expect_refusal("-c 0 0", "--cycle must be 1 to 281474976710656")
   })
 }
+
+// Returns how long a search that can't finish goes on, if the clock moves 10 ms at each reading.
+fn time_taken(options: Str) -> Duration {
+  arguments = "-c 4000 0 1 {options}".words().map(word => "{word}")
+  with Env = FakeEnv { arguments, trusts_arguments: true }, Clock = FakeClock { step: 10 } {
+    before = Clock.monotonic()
+    expect main() == 3
+
+    // This leaves out the test's own two readings.
+    Clock.monotonic() - before - 20ms
+  }
+}
+
+test "the search stops as soon as the clock reaches the limit" {
+  expect time_taken("--time-limit 500ms") == 500ms
+  expect time_taken("-t 501ms") == 510ms
+  expect time_taken("-t 15s") == 15s
+}
+
+test "the limit is ten seconds by default" { expect time_taken("") == 10s }

@@ -1,5 +1,6 @@
 import random
 import ./entries { entry_beats }
+import ./helpers { all_clashes }
 import ./model
 import ./polynomial { Polynomial }
 import ./search { Search }
@@ -36,7 +37,7 @@ test "the same holds for every rhythm of six strikes in 24 beats" {
 
 // Returns the entries of the canon that the search finds after skipping so many, or else its last.
 fn some_canon(cycle: Int, beats: [Int], skipped: Int) -> List<Int> {
-  var search = Search(Rhythm(cycle, beats)), found = List<List<u8>>()
+  var search = Search(all_clashes(Rhythm(cycle, beats))), found = List<List<u8>>()
   while found.size <= skipped {
     match search.step() {
       :searching => {}

@@ -6,6 +6,7 @@ part proofs/search
 
 import ./board { Board, Choice, collide }
 import ./canon { has_no_collision, is_canon, is_struck, plays }
+import ./clashes { Clashes }
 import ./entries { hit, rest }
 import ./rhythm { Rhythm }
 
@@ -56,13 +57,14 @@ pub spec fn Search.is_ahead(self, target: [u8]) -> Bool {
   @choices.size > 0 and (follows(target, @choices) or is_postponed(target, @choices))
 }
 
-pub fn Search.new(rhythm: Rhythm) -> Search {
-  claim identical(result.rhythm(), rhythm)
+pub fn Search.new(clashes: Clashes) -> Search {
+  require clashes.is_complete()
+  claim identical(result.rhythm(), clashes.rhythm)
   claim every target: List<u8> {
     if target.get(0) == hit { result.is_ahead(target) }
   }
 
-  var search = Search { board: Board(rhythm), choices: [] }
+  var search = Search { board: Board(clashes), choices: [] }
   search.choose(Choice { entry: 0, enters: true })
   search
 }
@@ -79,6 +81,7 @@ pub fn Search.step(edit self) -> Step {
   }
 
   if @choices.is_empty() { return :finished }
+  if not @board.catch_up() { return :searching }
 
   gap = @board.hardest_gap() else {
     canon = @entry_pattern()

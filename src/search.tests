@@ -1,8 +1,11 @@
 import ./entries { Catalog, entry_beats }
+import ./helpers { all_clashes }
 import ./model
 
 fn all_canons(cycle: Int, beats: [Int]) -> List<List<Int>> {
-  var search = Search(Rhythm(cycle, beats)), catalog = Catalog(), found = List<List<Int>>()
+  var search = Search(all_clashes(Rhythm(cycle, beats)))
+  var catalog = Catalog()
+  var found = List<List<Int>>()
   loop {
     match search.step() {
       :searching => {}

@@ -2,6 +2,7 @@
 part proofs/solver
 
 import ./canon { is_canon, rotating_keeps_a_canon }
+import ./clashes { Clashes }
 import ./entries { Catalog, hit, is_rotation }
 import ./obstacles { Obstacle, find_obstacle }
 import ./polynomial { Polynomial }
@@ -72,7 +73,16 @@ pub fn solve(rhythm: Rhythm, max_canons: CanonLimit?) -> Verdict {
 }
 
 fn list_canons(rhythm: Rhythm, max_canons: CanonLimit?) -> Verdict {
-  var search = Search(rhythm), catalog = Catalog(), count = 0
+  var clashes = Clashes(rhythm)
+  while not clashes.is_complete() {
+    invariant identical(clashes.rhythm, rhythm)
+    invariant not (Timer.is_up() returned true)
+
+    if Timer.is_up() { return :out_of_time(0) }
+    clashes.step()
+  }
+
+  var search = Search(clashes), catalog = Catalog(), count = 0
   while not Timer.is_up() {
     invariant identical(search.rhythm(), rhythm)
     invariant not (Timer.is_up() returned true)

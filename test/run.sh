@@ -41,6 +41,22 @@ expect_text out 'There may be one'
 expect_exit 3 "$PROGRAM" --time-limit 100ms --cycle 260858031033600 $(seq 0 999)
 expect_text out 'There may be one'
 
+# Checks that a limit of two seconds stops the search no sooner, and not much later.
+expect_prompt_stop() {
+  started=$(date +%s)
+  expect_exit 3 "$PROGRAM" --time-limit 2s "$@"
+  seconds=$(($(date +%s) - started))
+  if [ "$seconds" -lt 2 ] || [ "$seconds" -gt 4 ]; then
+    echo "$1 $2: took $seconds seconds under a limit of 2"
+    exit 1
+  fi
+}
+
+# The first has 2.5 billion pairs of strikes. In the second, one voice blocks millions of entries,
+# each of which would have filled 2,000 beats.
+expect_prompt_stop --cycle 100000 $(seq 0 49999)
+expect_prompt_stop --cycle 4006000 $(seq 0 1999 | awk '{ print $1 + 2000 * ($1 * $1 % 2003) }')
+
 # A canon of 5,000 voices, and the cycle that's slowest to factor.
 expect_exit 0 "$PROGRAM" --time-limit 1m --cycle 10000 0 1
 expect_text out "That's the only canon"
