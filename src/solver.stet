@@ -52,11 +52,24 @@ pub fn solve(rhythm: Rhythm, max_canons: CanonLimit?) -> Verdict {
     }
   }
 
+  claim if result is :all_listed(total) { total > 0 }
   claim if result is :all_listed(total) | :enough(total) | :out_of_time(total) {
     total == Findings.canon.calls.size
   }
 
+  // Canons are numbered from 1, and never go past the limit.
+  claim before Findings.canon(number, _) {
+    number == Findings.canon.calls.size + 1 and if max_canons is some(most) { number <= most }
+  }
+
+  // The limit only ends the list if there's a canon that hasn't been listed in any rotation.
   claim if result is :enough(total) { max_canons == total }
+  claim if result is :enough(_) {
+    any another: List<u8> {
+      is_canon(rhythm, another)
+        and every Findings.canon(_, shown) returned _ { not is_rotation(shown, another) }
+    }
+  }
 
   polynomial = Polynomial(rhythm.beats)
   var dividing = List<Int>(), others = List<Int>()
@@ -88,6 +101,7 @@ fn list_canons(rhythm: Rhythm, max_canons: CanonLimit?) -> Verdict {
     invariant not (Timer.is_up() returned true)
     invariant count == catalog.listed.size
     invariant count == Findings.canon.calls.size
+    invariant if max_canons is some(most) { count <= most }
     invariant every Findings.canon(_, shown) returned _ { catalog.listed.has(shown) }
     invariant every listed in catalog.listed {
       any Findings.canon(_, shown) returned _ { shown == listed }

@@ -54,6 +54,19 @@ test "says that there are more canons only if there are" {
   expect run(rhythm, max_canons: each(6, 7)).0 == :all_listed(6)
 }
 
+test "every limit lists just that many, for every rhythm in a short cycle" {
+  cycle = each(1..=12)
+  for pattern in 1..(1 << cycle) {
+    beats = model.beats_of(pattern)
+    canons = model.canons(cycle, beats)
+    for most in 1..=canons.size {
+      (verdict, listed) = run(Rhythm(cycle, beats), max_canons: most)
+      expect listed.size == most and listed.all(starts => canons.has(starts))
+      expect verdict == if most < canons.size { :enough(most) } else { :all_listed(most) }
+    }
+  }
+}
+
 // Has the time run out at each moment in turn, and returns the first verdict that beats the timer.
 fn verdict_after_timeouts(rhythm: Rhythm) -> Verdict {
   var looks = 0
