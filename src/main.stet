@@ -33,7 +33,7 @@ Printer is Findings {
 
   fn canon(self, number: Int, entries: [u8]) {
     Console.print("")
-    report.grid(@rhythm, number, entries, line => Console.print(line))
+    report.print_grid(@rhythm, number, entries)
 
     // The next canon may be a long way off, and a program that reads this one shouldn't wait for
     // it.

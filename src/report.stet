@@ -1,7 +1,9 @@
 // The wording of all that the command prints.
+part proofs/report
+
 import ./entries { entry_beats, hit, rest }
 import ./obstacles { Obstacle }
-import ./rhythm { Rhythm, beat_after }
+import ./rhythm { Cycle, Rhythm, beat_after }
 import ./solver { Verdict }
 
 fn power_of_x(exponent: Int) -> Text {
@@ -48,22 +50,62 @@ fn voice_row(rhythm: Rhythm, entry: Int) -> List<u8> {
 
 // Returns the lines that number a grid's columns: every tenth beat, and then each one's last digit.
 fn ruler(cycle: Int) -> List<Text> {
+  claim result.size == if cycle > 10 { 2 } else { 1 }
+
   var tens = "", units = ""
   for beat in 0..cycle by 10 { tens.add("{beat}".pad_end(10)) }
   for beat in 0..cycle { units.add_int(beat % 10) }
   if cycle > 10 { [tens.trim_end(), units] } else { [units] }
 }
 
-// Passes on a line at a time, since a grid can be as large as the cycle squared.
-pub fn grid(rhythm: Rhythm, number: Int, canon: [u8], print: fn(Str)) {
-  starts = entry_beats(canon)
-  print("Canon {number}: enter on {spaced(starts)}")
+// How many characters come before a grid's first column.
+spec fn margin(cycle: Int) -> Int { signed_decimal(cycle - 1).size + 4 }
 
-  label_width = "{rhythm.cycle - 1}".size + 2
-  for line in ruler(rhythm.cycle) { print("{" ".repeat(label_width)}  {line}") }
-  for entry in starts {
-    row = voice_row(rhythm, entry).into_text() else panic("the marks are ASCII")
-    print("{"{entry}".pad_start(label_width)}  {row}")
+// Says whether a line has the entry in its margin, and then marks just what that voice strikes.
+spec fn shows_voice(line: [u8], rhythm: Rhythm, entry: Int) -> Bool {
+  opaque
+  left = margin(rhythm.cycle)
+  label = signed_decimal(entry) + "  "
+  line.size == left + rhythm.cycle
+    and line[..left] == repeated_byte(' ', left - label.size) + label
+    and every beat in 0..rhythm.cycle {
+      line[left + beat] == if rhythm.strikes(entry, beat) { hit } else { rest }
+    }
+}
+
+fn label_width(cycle: Cycle) -> Int { "{cycle - 1}".size + 2 }
+
+fn labeled_row(rhythm: Rhythm, entry: Int) -> Text {
+  require 0 <= entry < rhythm.cycle
+  claim shows_voice(result, rhythm, entry)
+
+  proof larger_is_no_shorter(entry, rhythm.cycle - 1)
+  row = voice_row(rhythm, entry).into_text() else panic("the marks are ASCII")
+  "{"{entry}".pad_start(label_width(rhythm.cycle))}  {row}"
+}
+
+// Prints a line at a time, since a grid can be as large as the cycle squared.
+pub fn print_grid(rhythm: Rhythm, number: Int, canon: [u8]) {
+  // After the title and the ruler comes a row for each entry, in order, and nothing else.
+  spec voices = range_list(0, canon.size).filter(beat => canon[beat] == hit)
+  spec above = if rhythm.cycle > 10 { 3 } else { 2 }
+  claim Console.print.calls.size == above + voices.size
+  claim every i, entry in voices {
+    shows_voice(Console.print.calls[above + i].args.t, rhythm, entry)
+  }
+
+  starts = entry_beats(canon)
+  Console.print("Canon {number}: enter on {spaced(starts)}")
+
+  indent = " ".repeat(label_width(rhythm.cycle))
+  for line in ruler(rhythm.cycle) { Console.print("{indent}  {line}") }
+  for done, entry in starts {
+    invariant Console.print.calls.size == above + done
+    invariant every i in 0..done {
+      shows_voice(Console.print.calls[above + i].args.t, rhythm, starts[i])
+    }
+
+    Console.print(labeled_row(rhythm, entry))
   }
 }
 
