@@ -2,6 +2,7 @@
 import clock { FakeClock }
 import system { FakeEnv }
 import server/scenarios { CommandResult, run_command }
+import ./model
 
 fn with_tool(scene: fn()) { scenarios.run(main, autostart: false, scene) }
 
@@ -43,6 +44,51 @@ test "prints each canon as a grid" with scenarios {
     """
   with_tool(() => {
     expect run_command("--cycle 8 4 0") == CommandResult { stdout: "{expected}\n" }
+  })
+}
+
+// Compares the printed factors, the printed entries and the exit code with the model's.
+fn expect_as_modeled(cycle: Int, beats: [Int]) {
+  run = run_command("-c {cycle} {spaced(beats)}")
+  for (label, divides) in [("  that divide it:  ", true), ("  that don't:      ", false)] {
+    pieces = List
+      .filled_by(cycle - 1, i => i + 2)
+      .filter(order => cycle % order == 0 and model.has_factor(cycle, beats, order) == divides)
+      .map(order => "Φ{order}")
+    expect text_after(label, run.stdout)
+      == [if pieces.is_empty() { "none" } else { pieces.join(" ") }]
+  }
+
+  canons = model.canons(cycle, beats)
+  expect text_after("enter on ", run.stdout).sorted()
+    == canons.map(starts => spaced(starts)).sorted()
+  expect run.exit_code == if canons.is_empty() { 1 } else { 0 }
+  expect run.stdout.contains("No canon is possible") == canons.is_empty()
+}
+
+fn spaced(numbers: [Int]) -> Text { numbers.map(number => "{number}").join(" ") }
+
+// Returns the rest of each line that has the label.
+fn text_after(label: Str, output: Str) -> List<Text> {
+  output.lines().filter_map(line => line.cut_text(label).1.map(rest => "{rest}"))
+}
+
+test "prints the model's factors and canons, for every rhythm in a short cycle" with scenarios {
+  cycle = each(1..=8)
+  with_tool(
+    () => for pattern in 1..(1 << cycle) { expect_as_modeled(cycle, model.beats_of(pattern)) }
+  )
+}
+
+test "and for some in cycles with many factors" with scenarios {
+  cycle = each(36, 49, 60, 72, 105)
+  with_tool(() => {
+    for strikes in [1, 6, 7, 12, 15] {
+      expect_as_modeled(cycle, List.filled_by(strikes, beat => beat))
+    }
+
+    expect_as_modeled(cycle, [0, 8, 16, 18, 26, 34])
+    expect_as_modeled(cycle, [5, 6, 12, 18, 24, 25])
   })
 }
 

@@ -1,30 +1,4 @@
-// The model is schoolbook long division, on lists of coefficients with the constant first. It
-// returns none if there's a remainder. The divisor's leading coefficient has to be 1.
-fn exact_quotient(dividend: [Int], divisor: [Int]) -> List<Int>? {
-  var rest = copy dividend, quotient = List<Int>()
-  while rest.size >= divisor.size {
-    shift = rest.size - divisor.size
-    leading = rest[rest.size - 1]
-    for i, coefficient in divisor { rest[shift + i] -= leading * coefficient }
-    rest.truncate(rest.size - 1)
-    quotient.push(leading)
-  }
-
-  if rest.all(coefficient => coefficient == 0) { quotient.reversed() } else { none }
-}
-
-// Φ(order) is what's left of x^order - 1 once the pieces of lower order are divided out.
-fn cyclotomic(order: Int) -> List<Int> {
-  var rest = List.filled(order + 1, 0)
-  rest[0] = -1
-  rest[order] = 1
-  for lower in 1..order {
-    if order % lower != 0 { continue }
-    rest = exact_quotient(rest, cyclotomic(lower)) else panic("a piece divides x^order - 1")
-  }
-
-  rest
-}
+import ./model { cyclotomic, exact_quotient }
 
 fn from_coefficients(coefficients: [Int]) -> Polynomial {
   var polynomial = Polynomial {}
