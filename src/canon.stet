@@ -11,6 +11,10 @@ pub spec fn is_canon(rhythm: Rhythm, entries: [u8]) -> Bool {
     and every beat in 0..rhythm.cycle { has_no_collision(rhythm, entries, beat) }
 }
 
+pub spec fn has_no_canon(rhythm: Rhythm) -> Bool {
+  every entries: List<u8> { not is_canon(rhythm, entries) }
+}
+
 // Says whether a voice enters at `entry`, and strikes this beat.
 pub spec fn plays(rhythm: Rhythm, entries: [u8], entry: Int, beat: Int) -> Bool {
   entries.get(entry) == hit and rhythm.strikes(entry, beat)

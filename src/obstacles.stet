@@ -3,8 +3,14 @@
 // Write A(x) for the rhythm, and B(x) for the entries. They make a canon in a cycle of n exactly
 // when A(x)B(x) leaves 1 + x + … + x^(n-1) on division by x^n - 1. So every piece of x^n - 1, apart
 // from Φ1, has to divide A or B.
+part proofs/obstacles
+
+import ./canon { has_no_canon, is_canon, plays }
+import ./entries { hit }
 import ./primes { powers_dividing, prime_factors }
-import ./rhythm { Rhythm }
+import ./rhythm { Rhythm, steps_between }
+import ./theory/arithmetic { divides }
+import ./theory/tiling { cover, landings, tiles }
 
 pub type Obstacle =
   // No number of voices strikes as many beats as the cycle has.
@@ -17,7 +23,13 @@ pub type Obstacle =
 // `factors` has the order of each piece of x^n - 1 that divides the rhythm. A rhythm with no
 // obstacle may still have no canon.
 pub fn find_obstacle(rhythm: Rhythm, factors: [Int]) -> Obstacle? {
-  if rhythm.cycle % rhythm.beats.size != 0 { return :uneven }
+  claim if result is some(:uneven) { has_no_canon(rhythm) }
+
+  if rhythm.cycle % rhythm.beats.size != 0 {
+    proof uneven_has_no_canon(rhythm)
+    return :uneven
+  }
+
   prime_power_obstacle(rhythm, factors) else product_obstacle(rhythm, factors)
 }
 

@@ -1,7 +1,7 @@
 // Takes a rhythm through the division and the search, and reaches a verdict.
 part proofs/solver
 
-import ./canon { is_canon, rotating_keeps_a_canon }
+import ./canon { has_no_canon, is_canon, rotating_keeps_a_canon }
 import ./clashes { Clashes }
 import ./entries { Catalog, hit, is_rotation }
 import ./obstacles { Obstacle, find_obstacle }
@@ -39,11 +39,10 @@ pub fn solve(rhythm: Rhythm, max_canons: CanonLimit?) -> Verdict {
   // Once the time has run out, there's no other verdict.
   claim (result is :out_of_time(_)) == (Timer.is_up() returned true)
 
-  // A search that finishes has missed nothing.
-  claim if result is :nothing_fits {
-    every target: List<u8> { not is_canon(rhythm, target) }
-  }
+  // A rhythm that's declared impossible has no canon.
+  claim if result is :obstructed(:uneven) | :nothing_fits { has_no_canon(rhythm) }
 
+  // A search that finishes has missed nothing.
   claim if result is :all_listed(_) {
     every target: List<u8> {
       if is_canon(rhythm, target) {

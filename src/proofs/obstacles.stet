@@ -1,0 +1,77 @@
+// Each obstacle rules out every canon. This ties the program's terms to those of src/theory.
+part of obstacles
+
+spec fn starts_of(entries: [u8]) -> List<Int> {
+  range_list(0, entries.size).filter(entry => entries.get(entry) == hit)
+}
+
+proof fn lands_if_struck(rhythm: Rhythm, entry: Int, beat: Int) {
+  require 0 <= entry < rhythm.cycle, 0 <= beat < rhythm.cycle
+  claim landings(rhythm.beats, rhythm.cycle, beat - entry) == Int(rhythm.strikes(entry, beat))
+
+  cycle = rhythm.cycle
+  steps = steps_between(entry, beat, cycle)
+  arithmetic.divides_all_but_remainder(cycle, beat - entry)
+  prove every point in rhythm.beats {
+    divides(cycle, beat - entry - point) == (point == steps)
+  } by {
+    arithmetic.divides_both_or_neither(cycle, beat - entry - point, steps - point)
+    arithmetic.small_multiple_is_zero(cycle, steps - point)
+  }
+
+  unfold landings(rhythm.beats, cycle, beat - entry)
+  if rhythm.beats.find(steps) is some(at) {
+    sum_differs_at(rhythm.beats, at, point => Int(divides(cycle, beat - entry - point)), _ => 0)
+  }
+}
+
+proof fn canon_is_a_tiling(rhythm: Rhythm, entries: [u8]) {
+  require is_canon(rhythm, entries)
+  claim tiles(rhythm.beats, starts_of(entries), rhythm.cycle)
+
+  cycle = rhythm.cycle
+  every_beat = range_list(0, cycle)
+  prove every beat in 0..cycle { cover(starts_of(entries), rhythm.beats, cycle, beat) == 1 } by {
+    unfold cover(starts_of(entries), rhythm.beats, cycle, beat)
+    filter_sum(
+      every_beat,
+      entry => entries.get(entry) == hit,
+      entry => landings(rhythm.beats, cycle, beat - entry),
+    )
+    prove every entry in 0..cycle {
+      landings(rhythm.beats, cycle, beat - entry) == Int(rhythm.strikes(entry, beat))
+    } by {
+      lands_if_struck(rhythm, entry, beat)
+    }
+
+    prove every voice in 0..cycle {
+      if plays(rhythm, entries, voice, beat) {
+        cover(starts_of(entries), rhythm.beats, cycle, beat) == 1
+      }
+    } by {
+      sum_differs_at(
+        every_beat,
+        voice,
+        entry => if entries.get(entry) == hit {
+          landings(rhythm.beats, cycle, beat - entry)
+        } else {
+          0
+        },
+        _ => 0,
+      )
+    }
+  }
+
+  unfold tiles(starts_of(entries), rhythm.beats, cycle)
+  tiling.roles_can_swap(starts_of(entries), rhythm.beats, cycle)
+}
+
+proof fn uneven_has_no_canon(rhythm: Rhythm) {
+  require rhythm.cycle % rhythm.beats.size != 0
+  claim has_no_canon(rhythm)
+
+  prove every target: List<u8> { not is_canon(rhythm, target) } by {
+    canon_is_a_tiling(rhythm, target)
+    tiling.sizes_multiply(rhythm.beats, starts_of(target), rhythm.cycle)
+  }
+}
