@@ -1,19 +1,34 @@
 // Prime factors and divisors of a positive number.
+part proofs/primes
+
+import ./theory/arithmetic { divides }
+import ./theory/primality { is_prime, is_prime_factor, multiplicity, primes_below, primes_of }
 
 // Returns each prime that divides the number once, in rising order.
 pub fn prime_factors(number: Int) -> List<Int> {
   require number >= 1
+  claim result == primes_of(number)
 
   var primes = List<Int>(), rest = number, candidate = 2
   while candidate <= rest / candidate {
+    invariant 2 <= candidate <= number + 1 and 1 <= rest <= number
+    invariant is_left(rest, candidate, number) and primes == primes_below(candidate, number)
+
+    proof candidate_is_done(rest, candidate, number)
     if rest % candidate == 0 {
       primes.push(candidate)
-      while rest % candidate == 0 { rest /= candidate }
+      spec left = without_factor(rest, candidate)
+      while rest % candidate == 0 {
+        invariant 1 <= rest <= number and without_factor(rest, candidate) == left
+
+        rest /= candidate
+      }
     }
 
     candidate += 1
   }
 
+  proof one_prime_is_left(rest, candidate, number, number + 1)
   if rest > 1 { primes.push(rest) }
   primes
 }
@@ -21,9 +36,16 @@ pub fn prime_factors(number: Int) -> List<Int> {
 // Returns prime, prime^2, prime^3 and so on, for as long as they divide the number.
 pub fn powers_dividing(prime: Int, number: Int) -> List<Int> {
   require prime >= 2, number >= 1
+  claim result.size == multiplicity(prime, number)
+  claim every i in 0..result.size { result[i] == prime.power(i + 1) }
 
   var powers = List<Int>(), power = 1
   while number / power % prime == 0 {
+    invariant power == prime.power(powers.size) and divides(power, number)
+    invariant powers.size + multiplicity(prime, number / power) == multiplicity(prime, number)
+    invariant every i in 0..powers.size { powers[i] == prime.power(i + 1) }
+
+    proof arithmetic.divides_multiple(power * prime, number / power / prime, number)
     power *= prime
     powers.push(power)
   }
