@@ -55,9 +55,22 @@ pub fn powers_dividing(prime: Int, number: Int) -> List<Int> {
 
 // Returns the divisors in rising order, from 1 to the number itself.
 pub fn divisors(number: Int) -> List<Int> {
+  require number >= 1
+  claim every divisor: Int { result.has(divisor) == divides(divisor, number) } by {
+    is_made_of_all_primes(divisor, number)
+  }
+
+  claim result.is_sorted()
+
+  primes = prime_factors(number)
   var found: List<Int> = [1]
-  for prime in prime_factors(number) {
-    found += powers_dividing(prime, number).flat_map(power => found.map(divisor => divisor * power))
+  proof only_one_has_no_primes(number)
+  for done, prime in primes {
+    invariant lists_divisors(found, primes[..done], number)
+
+    powers = powers_dividing(prime, number)
+    proof one_more_prime(found, primes[..done], prime, powers, number)
+    found += powers.flat_map(power => found.map(divisor => divisor * power))
   }
 
   found.sorted()

@@ -1,4 +1,4 @@
-// Trial division finds the prime factors in order.
+// Trial division finds the prime factors in order, and their powers make up every divisor.
 part of primes
 
 // Says whether the primes of `rest` are just those of `number` from `candidate` up.
@@ -106,5 +106,124 @@ proof fn one_prime_is_left(rest: Int, candidate: Int, number: Int, limit: Int) {
   if limit > candidate {
     one_prime_is_left(rest, candidate, number, limit - 1)
     prove is_prime_factor(limit - 1, number) == (limit - 1 == rest)
+  }
+}
+
+// Says whether a divisor of the number has no prime factors but these.
+spec fn is_made_of(primes: [Int], divisor: Int, number: Int) -> Bool {
+  opaque
+
+  claim if result { divides(divisor, number) }
+
+  divides(divisor, number) and every prime in 2..=divisor {
+    if is_prime_factor(prime, divisor) { primes.has(prime) }
+  }
+}
+
+spec fn lists_divisors(found: [Int], primes: [Int], number: Int) -> Bool {
+  every divisor in found { is_made_of(primes, divisor, number) } and every divisor in 1..=number {
+    if is_made_of(primes, divisor, number) { found.has(divisor) }
+  }
+}
+
+proof fn product_is_a_divisor(primes: [Int], prime: Int, exponent: Int, divisor: Int, number: Int) {
+  require number >= 1, is_prime(prime), not primes.has(prime), is_made_of(primes, divisor, number)
+  require 0 <= exponent <= multiplicity(prime, number)
+  claim is_made_of(primes + [prime], divisor * prime.power(exponent), number)
+
+  power = prime.power(exponent)
+  unfold is_made_of(primes, divisor, number)
+  prove not is_prime_factor(prime, divisor)
+  primality.multiplicities_add(prime, divisor, number / divisor)
+  primality.power_divides(prime, exponent, number / divisor)
+  arithmetic.common_factor_cancels(divisor, power, number / divisor)
+  prove every other in 2..=divisor * power {
+    if is_prime_factor(other, divisor * power) { (primes + [prime]).has(other) }
+  } by {
+    primality.prime_divides_a_factor(other, divisor, power)
+    primality.power_has_one_prime(prime, exponent, other)
+  }
+
+  unfold is_made_of(primes + [prime], divisor * power, number)
+}
+
+proof fn divisor_is_a_product(primes: [Int], prime: Int, divisor: Int, number: Int) {
+  spec power = prime.power(multiplicity(prime, divisor))
+
+  require number >= 1, is_prime(prime), is_made_of(primes + [prime], divisor, number)
+
+  claim divides(power, divisor) and is_made_of(primes, divisor / power, number)
+  claim multiplicity(prime, divisor) <= multiplicity(prime, number)
+
+  exponent = multiplicity(prime, divisor)
+  rest = divisor / power
+  primality.power_divides(prime, exponent, divisor)
+  primality.power_divides(prime, exponent + 1, divisor)
+  primality.power_divides(prime, exponent, number)
+  arithmetic.divides_is_transitive(power, divisor, number)
+  arithmetic.common_factor_cancels(power, prime, rest)
+  arithmetic.divides_multiple(rest, power, divisor)
+  arithmetic.divides_is_transitive(rest, divisor, number)
+  unfold is_made_of(primes + [prime], divisor, number)
+  prove every other in 2..=rest {
+    if is_prime_factor(other, rest) { primes.has(other) }
+  } by {
+    arithmetic.divides_is_transitive(other, rest, divisor)
+  }
+
+  unfold is_made_of(primes, rest, number)
+}
+
+proof fn one_more_prime(found: [Int], primes: [Int], prime: Int, powers: [Int], number: Int) {
+  spec added = powers.flat_map(power => found.map(divisor => divisor * power))
+
+  require number >= 1, is_prime(prime), not primes.has(prime), lists_divisors(found, primes, number)
+  require powers.size == multiplicity(prime, number),
+    every i in 0..powers.size { powers[i] == prime.power(i + 1) }
+
+  claim lists_divisors(found + added, primes + [prime], number)
+
+  prove every divisor in found { is_made_of(primes + [prime], divisor, number) } by {
+    product_is_a_divisor(primes, prime, 0, divisor, number)
+  }
+
+  prove every i, power in powers {
+    every divisor in found { is_made_of(primes + [prime], divisor * power, number) }
+  } by {
+    product_is_a_divisor(primes, prime, i + 1, divisor, number)
+  }
+
+  prove every divisor in 1..=number {
+    if is_made_of(primes + [prime], divisor, number) { (found + added).has(divisor) }
+  } by {
+    divisor_is_a_product(primes, prime, divisor, number)
+    if multiplicity(prime, divisor) > 0 {
+      power = powers[multiplicity(prime, divisor) - 1]
+      prove found.has(divisor / power)
+      prove found.map(each => each * power).has(divisor)
+    }
+  }
+}
+
+proof fn only_one_has_no_primes(number: Int) {
+  require number >= 1
+  claim lists_divisors([1], [], number)
+
+  arithmetic.divides_multiple(1, number, number)
+  prove every divisor in 2..=number { not is_made_of([], divisor, number) } by {
+    prove is_prime_factor(primality.some_prime_of(divisor), divisor)
+  }
+}
+
+proof fn is_made_of_all_primes(divisor: Int, number: Int) {
+  require number >= 1
+  claim is_made_of(primes_of(number), divisor, number) == divides(divisor, number)
+
+  if divides(divisor, number) {
+    prove every prime in 2..=divisor {
+      if is_prime_factor(prime, divisor) { primes_of(number).has(prime) }
+    } by {
+      arithmetic.divides_is_transitive(prime, divisor, number)
+    }
   }
 }

@@ -21,7 +21,20 @@ pub spec fn primes_below(limit: Int, number: Int) -> List<Int> {
   range_list(0, limit).filter(prime => is_prime_factor(prime, number))
 }
 
-pub spec fn primes_of(number: Int) -> List<Int> { primes_below(number + 1, number) }
+pub spec fn primes_of(number: Int) -> List<Int> {
+  opaque
+
+  claim every prime in result { is_prime_factor(prime, number) }
+  claim every prime in 2..=number {
+    if is_prime_factor(prime, number) { result.has(prime) }
+  }
+
+  claim every i in 0..result.size {
+    every j in 0..i { result[j] < result[i] }
+  }
+
+  primes_below(number + 1, number)
+}
 
 pub spec fn is_coprime(a: Int, b: Int) -> Bool {
   a >= 1
@@ -121,5 +134,32 @@ pub proof fn power_divides(prime: Int, exponent: Int, number: Int) {
   } else {
     divides_multiple(prime, prime.power(exponent - 1), prime.power(exponent))
     divides_is_transitive(prime, prime.power(exponent), number)
+  }
+}
+
+pub proof fn multiplicities_add(prime: Int, a: Int, b: Int) {
+  require is_prime(prime), a >= 1, b >= 1
+  decreases a + b
+  claim multiplicity(prime, a * b) == multiplicity(prime, a) + multiplicity(prime, b)
+
+  prime_divides_a_factor(prime, a, b)
+  if divides(prime, a) {
+    divides_multiple(prime, a / prime * b, a * b)
+    multiplicities_add(prime, a / prime, b)
+  } else if divides(prime, b) {
+    divides_multiple(prime, a * (b / prime), a * b)
+    multiplicities_add(prime, a, b / prime)
+  }
+}
+
+pub proof fn power_has_one_prime(prime: Int, exponent: Int, other: Int) {
+  require is_prime(prime), exponent >= 0
+  decreases exponent
+  claim is_prime_factor(other, prime.power(exponent)) == (other == prime and exponent > 0)
+
+  if exponent > 0 and is_prime(other) {
+    power_has_one_prime(prime, exponent - 1, other)
+    prime_divides_a_factor(other, prime, prime.power(exponent - 1))
+    prime_has_no_other_divisor(prime, other)
   }
 }
