@@ -10,6 +10,7 @@ import ./entries { hit }
 import ./primes { powers_dividing, prime_factors }
 import ./rhythm { Rhythm, steps_between }
 import ./theory/arithmetic { divides }
+import ./theory/cyclotomic { has_piece }
 import ./theory/tiling { cover, landings, tiles }
 
 pub type Obstacle =
@@ -19,6 +20,17 @@ pub type Obstacle =
   | wrong_voice_count(lacking: List<Int>, multiple: Int)
   // Φ(first) and Φ(second) divide the rhythm, but Φ(first * second) doesn't.
   | lacks_product(first: Int, second: Int)
+
+// Says whether these are the orders of just the pieces of x^n - 1, apart from Φ1, that divide the
+// rhythm, or else of just those that don't.
+pub spec fn lists_pieces(rhythm: Rhythm, are_dividing: Bool, orders: [Int]) -> Bool {
+  every order: Int {
+    orders.has(order)
+      == (order > 1
+        and divides(order, rhythm.cycle)
+        and has_piece(rhythm.beats, order) == are_dividing)
+  }
+}
 
 // `factors` has the order of each piece of x^n - 1 that divides the rhythm. A rhythm with no
 // obstacle may still have no canon.

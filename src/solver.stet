@@ -4,11 +4,12 @@ part proofs/solver
 import ./canon { has_no_canon, is_canon, rotating_keeps_a_canon }
 import ./clashes { Clashes }
 import ./entries { Catalog, hit, is_rotation }
-import ./obstacles { Obstacle, find_obstacle }
+import ./obstacles { Obstacle, find_obstacle, lists_pieces }
 import ./polynomial { Polynomial }
 import ./primes { divisors }
 import ./rhythm { Rhythm }
 import ./search { Search }
+import ./theory/cyclotomic { has_piece }
 
 pub port Timer {
   is_up() -> Bool
@@ -34,6 +35,11 @@ pub fn solve(rhythm: Rhythm, max_canons: CanonLimit?) -> Verdict {
   claim before Findings.canon(_, shown) { is_canon(rhythm, shown) }
   claim before Findings.canon(_, shown) {
     every Findings.canon(_, earlier) returned _ { not is_rotation(earlier, shown) }
+  }
+
+  // Each piece of x^n - 1 apart from Φ1 is in the right list, and nothing else is in either.
+  claim before Findings.factors(shown_dividing, shown_others) {
+    lists_pieces(rhythm, true, shown_dividing) and lists_pieces(rhythm, false, shown_others)
   }
 
   // Once the time has run out, there's no other verdict.
@@ -70,18 +76,34 @@ pub fn solve(rhythm: Rhythm, max_canons: CanonLimit?) -> Verdict {
     }
   }
 
+  (dividing, others) = sort_pieces(rhythm) else return :out_of_time(0)
+  Findings.factors(dividing, others)
+  if find_obstacle(rhythm, dividing) is some(obstacle) { return :obstructed(obstacle) }
+  list_canons(rhythm, max_canons)
+}
+
+// Returns the orders of the pieces that divide the rhythm, and of the others, unless time runs out.
+fn sort_pieces(rhythm: Rhythm) -> (List<Int>, List<Int>)? {
+  claim (result is none) == (Timer.is_up() returned true)
+  claim if result is some(lists) {
+    lists_pieces(rhythm, true, lists.0) and lists_pieces(rhythm, false, lists.1)
+  }
+
   polynomial = Polynomial(rhythm.beats)
   var dividing = List<Int>(), others = List<Int>()
 
   // Φ1 is left out, as it divides no rhythm.
-  for order in divisors(rhythm.cycle)[1..] {
-    if Timer.is_up() { return :out_of_time(0) }
+  orders = divisors(rhythm.cycle).filter(order => order > 1)
+  for done, order in orders {
+    invariant not (Timer.is_up() returned true)
+    invariant dividing == orders[..done].filter(each => has_piece(rhythm.beats, each))
+    invariant others == orders[..done].filter(each => not has_piece(rhythm.beats, each))
+
+    if Timer.is_up() { return none }
     if polynomial.has_cyclotomic_factor(order) { dividing.push(order) } else { others.push(order) }
   }
 
-  Findings.factors(dividing, others)
-  if find_obstacle(rhythm, dividing) is some(obstacle) { return :obstructed(obstacle) }
-  list_canons(rhythm, max_canons)
+  (dividing, others)
 }
 
 fn list_canons(rhythm: Rhythm, max_canons: CanonLimit?) -> Verdict {

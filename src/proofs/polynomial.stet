@@ -1,0 +1,74 @@
+// The Map of coefficients holds the remainder that src/theory/cyclotomic.stet defines.
+part of polynomial
+
+spec fn is_product(product: Polynomial, points: [Int], order: Int, primes: [Int]) -> Bool {
+  every exponent in 0..order {
+    product.at(order, exponent) == remainder_at(points, order, primes, exponent)
+  }
+}
+
+proof fn one_more_binomial(
+  before: Polynomial,
+  after: Polynomial,
+  points: [Int],
+  order: Int,
+  primes: [Int],
+  prime: Int,
+) {
+  require order >= 1, prime >= 2, is_product(before, points, order, primes)
+  require every exponent in 0..order {
+    after.at(order, exponent)
+      == before.at(order, exponent - order / prime) - before.at(order, exponent)
+  }
+
+  claim is_product(after, points, order, primes + [prime])
+
+  prove every exponent in 0..order {
+    before.at(order, exponent - order / prime)
+      == remainder_at(points, order, primes, exponent - order / prime)
+  } by {
+    lower = exponent - order / prime
+    wrapped = lower.floor_mod(order)
+    arithmetic.divides_all_but_remainder(order, lower)
+    cyclotomic.remainder_repeats(points, order, primes, lower, wrapped)
+    terms_repeat(before.coefficients.entry_list(), order, lower, wrapped)
+  }
+}
+
+proof fn terms_repeat(terms: [MapEntry<Int, Int>], order: Int, exponent: Int, other: Int) {
+  require divides(order, exponent - other)
+  claim terms_at(terms, order, exponent) == terms_at(terms, order, other)
+
+  prove every term in terms {
+    divides(order, exponent - term.key) == divides(order, other - term.key)
+  } by {
+    arithmetic.divides_both_or_neither(order, exponent - term.key, other - term.key)
+  }
+}
+
+proof fn coefficients_are_stored(remainder: Polynomial, order: Int) {
+  require every exponent, _ in remainder.coefficients { 0 <= exponent < order }
+  claim every exponent in 0..order {
+    remainder.at(order, exponent) == (remainder.coefficients.get(exponent) else 0)
+  }
+
+  terms = remainder.coefficients.entry_list()
+  prove every exponent in 0..order {
+    remainder.at(order, exponent) == (remainder.coefficients.get(exponent) else 0)
+  } by {
+    prove every term in terms {
+      divides(order, exponent - term.key) == (exponent == term.key)
+    } by {
+      arithmetic.small_multiple_is_zero(order, exponent - term.key)
+    }
+
+    if terms.find_where(term => term.key == exponent) is some(at) {
+      sum_differs_at(
+        terms,
+        at,
+        term => if divides(order, exponent - term.key) { term.value } else { 0 },
+        _ => 0,
+      )
+    }
+  }
+}
