@@ -163,3 +163,14 @@ pub proof fn power_has_one_prime(prime: Int, exponent: Int, other: Int) {
     prime_has_no_other_divisor(prime, other)
   }
 }
+
+pub proof fn power_has_no_new_prime(base: Int, exponent: Int, prime: Int) {
+  require base >= 0, is_prime(prime), not divides(prime, base)
+  decreases exponent
+  claim not divides(prime, base.power(exponent))
+
+  if exponent > 0 {
+    power_has_no_new_prime(base, exponent - 1, prime)
+    prime_divides_a_factor(prime, base, base.power(exponent - 1))
+  }
+}
