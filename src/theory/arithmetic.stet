@@ -71,3 +71,10 @@ pub proof fn small_multiple_is_zero(divisor: Int, number: Int) {
 
   unfold divides(divisor, number)
 }
+
+pub proof fn sign_is_ignored(divisor: Int, number: Int) {
+  claim divides(divisor, -number) == divides(divisor, number)
+
+  if divides(divisor, number) { divides_product(divisor, number, -1) }
+  if divides(divisor, -number) { divides_product(divisor, -number, -1) }
+}
