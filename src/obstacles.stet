@@ -11,6 +11,9 @@ import ./primes { powers_dividing, prime_factors }
 import ./rhythm { Rhythm, steps_between }
 import ./theory/arithmetic { divides }
 import ./theory/cyclotomic { has_piece }
+import ./theory/primality { is_prime, multiplicity }
+import ./theory/prime_powers { has_level }
+import ./theory/t1
 import ./theory/tiling { cover, landings, tiles }
 
 pub type Obstacle =
@@ -35,7 +38,8 @@ pub spec fn lists_pieces(rhythm: Rhythm, are_dividing: Bool, orders: [Int]) -> B
 // `factors` has the order of each piece of x^n - 1 that divides the rhythm. A rhythm with no
 // obstacle may still have no canon.
 pub fn find_obstacle(rhythm: Rhythm, factors: [Int]) -> Obstacle? {
-  claim if result is some(:uneven) { has_no_canon(rhythm) }
+  proved require lists_pieces(rhythm, true, factors)
+  claim if result is some(:uneven | :wrong_voice_count(_, _)) { has_no_canon(rhythm) }
 
   if rhythm.cycle % rhythm.beats.size != 0 {
     proof uneven_has_no_canon(rhythm)
@@ -48,11 +52,18 @@ pub fn find_obstacle(rhythm: Rhythm, factors: [Int]) -> Obstacle? {
 // This is Coven and Meyerowitz's condition T1. B(1) is the number of voices, and a piece whose
 // order is a power of p is p at x = 1. So each such piece that's left to B puts a p in that number.
 fn prime_power_obstacle(rhythm: Rhythm, factors: [Int]) -> Obstacle? {
+  proved require lists_pieces(rhythm, true, factors)
+  claim if result is not none { has_no_canon(rhythm) }
+
   voices = rhythm.cycle / rhythm.beats.size
   for prime in prime_factors(rhythm.cycle) {
-    lacking = powers_dividing(prime, rhythm.cycle).filter(order => not factors.has(order))
+    powers = powers_dividing(prime, rhythm.cycle)
+    lacking = powers.filter(order => not factors.has(order))
     multiple = prime.pow(lacking.size)
-    if voices % multiple != 0 { return :wrong_voice_count(lacking, multiple) }
+    if voices % multiple != 0 {
+      proof wrong_voice_count_has_no_canon(rhythm, factors, prime, powers)
+      return :wrong_voice_count(lacking, multiple)
+    }
   }
 
   none

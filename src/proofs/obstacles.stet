@@ -75,3 +75,40 @@ proof fn uneven_has_no_canon(rhythm: Rhythm) {
     tiling.sizes_multiply(rhythm.beats, starts_of(target), rhythm.cycle)
   }
 }
+
+proof fn level_is_listed(rhythm: Rhythm, factors: [Int], prime: Int, level: Int) {
+  require lists_pieces(rhythm, true, factors),
+    is_prime(prime),
+    0 <= level < multiplicity(prime, rhythm.cycle)
+  claim factors.has(prime.power(level + 1)) == has_level(rhythm.beats, prime, level)
+
+  primality.power_divides(prime, level + 1, rhythm.cycle)
+  prime_powers.level_is_a_piece(rhythm.beats, prime, level)
+}
+
+proof fn wrong_voice_count_has_no_canon(rhythm: Rhythm, factors: [Int], prime: Int, powers: [Int]) {
+  spec lacking = powers.count(order => not factors.has(order))
+
+  require lists_pieces(rhythm, true, factors), is_prime(prime)
+  require powers.size == multiplicity(prime, rhythm.cycle),
+    every i in 0..powers.size { powers[i] == prime.power(i + 1) }
+  require rhythm.cycle / rhythm.beats.size % prime.power(lacking) != 0
+
+  claim has_no_canon(rhythm)
+
+  levels = range_list(0, powers.size)
+  prove powers == levels.map(level => prime.power(level + 1))
+  prove every level in levels {
+    factors.has(prime.power(level + 1)) == has_level(rhythm.beats, prime, level)
+  } by {
+    level_is_listed(rhythm, factors, prime, level)
+  }
+
+  prove lacking == levels.count(level => not has_level(rhythm.beats, prime, level))
+  prove every target: List<u8> { not is_canon(rhythm, target) } by {
+    canon_is_a_tiling(rhythm, target)
+    tiling.sizes_multiply(rhythm.beats, starts_of(target), rhythm.cycle)
+    t1.lacking_levels_divide_offsets(rhythm.beats, starts_of(target), rhythm.cycle, prime)
+    unfold divides(prime.power(lacking), starts_of(target).size)
+  }
+}
