@@ -11,9 +11,10 @@ import ./primes { powers_dividing, prime_factors }
 import ./rhythm { Rhythm, steps_between }
 import ./theory/arithmetic { divides }
 import ./theory/cyclotomic { has_piece }
-import ./theory/primality { is_prime, multiplicity }
+import ./theory/primality { is_prime, multiplicity, primes_of }
 import ./theory/prime_powers { has_level }
 import ./theory/t1
+import ./theory/t2 { Piece }
 import ./theory/tiling { cover, landings, tiles }
 
 pub type Obstacle =
@@ -39,7 +40,7 @@ pub spec fn lists_pieces(rhythm: Rhythm, are_dividing: Bool, orders: [Int]) -> B
 // obstacle may still have no canon.
 pub fn find_obstacle(rhythm: Rhythm, factors: [Int]) -> Obstacle? {
   proved require lists_pieces(rhythm, true, factors)
-  claim if result is some(:uneven | :wrong_voice_count(_, _)) { has_no_canon(rhythm) }
+  claim if result is not none { has_no_canon(rhythm) }
 
   if rhythm.cycle % rhythm.beats.size != 0 {
     proof uneven_has_no_canon(rhythm)
@@ -73,10 +74,19 @@ fn prime_power_obstacle(rhythm: Rhythm, factors: [Int]) -> Obstacle? {
 // (1999) shows that it's necessary if the number of strikes has two prime factors. It doesn't cover
 // three or more, so those rhythms have to be left to the search.
 fn product_obstacle(rhythm: Rhythm, factors: [Int]) -> Obstacle? {
+  proved require lists_pieces(rhythm, true, factors)
+  claim if result is not none { has_no_canon(rhythm) }
+
   [p, q] = prime_factors(rhythm.beats.size) else return none
-  for first in powers_dividing(p, rhythm.cycle) {
-    for second in powers_dividing(q, rhythm.cycle) {
+  for i, first in powers_dividing(p, rhythm.cycle) {
+    for j, second in powers_dividing(q, rhythm.cycle) {
       if factors.has(first) and factors.has(second) and not factors.has(first * second) {
+        proof lacking_product_has_no_canon(
+          rhythm,
+          factors,
+          Piece { prime: p, level: i },
+          Piece { prime: q, level: j },
+        )
         return :lacks_product(first, second)
       }
     }

@@ -46,9 +46,7 @@ pub fn solve(rhythm: Rhythm, max_canons: CanonLimit?) -> Verdict {
   claim (result is :out_of_time(_)) == (Timer.is_up() returned true)
 
   // A rhythm that's declared impossible has no canon.
-  claim if result is :obstructed(:uneven | :wrong_voice_count(_, _)) | :nothing_fits {
-    has_no_canon(rhythm)
-  }
+  claim if result is :obstructed(_) | :nothing_fits { has_no_canon(rhythm) }
 
   // A search that finishes has missed nothing.
   claim if result is :all_listed(_) {

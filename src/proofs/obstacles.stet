@@ -112,3 +112,32 @@ proof fn wrong_voice_count_has_no_canon(rhythm: Rhythm, factors: [Int], prime: I
     unfold divides(prime.power(lacking), starts_of(target).size)
   }
 }
+
+proof fn lacking_product_has_no_canon(rhythm: Rhythm, factors: [Int], first: Piece, second: Piece) {
+  require lists_pieces(rhythm, true, factors),
+    primes_of(rhythm.beats.size) == [first.prime, second.prime]
+  require 0 <= first.level < multiplicity(first.prime, rhythm.cycle),
+    0 <= second.level < multiplicity(second.prime, rhythm.cycle)
+  require factors.has(first.order()),
+    factors.has(second.order()),
+    not factors.has(first.order() * second.order())
+  claim has_no_canon(rhythm) and not has_piece(rhythm.beats, first.order() * second.order())
+
+  prove is_prime(primes_of(rhythm.beats.size)[0]) and is_prime(primes_of(rhythm.beats.size)[1])
+
+  level_is_listed(rhythm, factors, first.prime, first.level)
+  level_is_listed(rhythm, factors, second.prime, second.level)
+
+  // The product divides the cycle, so it would have been listed if it divided the rhythm.
+  rest = rhythm.cycle / first.order()
+  primality.power_has_one_prime(first.prime, first.level + 1, second.prime)
+  primality.multiplicities_add(second.prime, first.order(), rest)
+  primality.power_divides(second.prime, second.level + 1, rest)
+  arithmetic.common_factor_cancels(first.order(), second.order(), rest)
+  prove not has_piece(rhythm.beats, first.order() * second.order())
+
+  prove every target: List<u8> { not is_canon(rhythm, target) } by {
+    canon_is_a_tiling(rhythm, target)
+    t2.has_the_product(rhythm.beats, starts_of(target), rhythm.cycle, first, second)
+  }
+}

@@ -1,0 +1,291 @@
+// Coven and Meyerowitz's condition T2, for a number of points that has two prime factors: if pieces
+// of orders p^i and q^j divide their polynomial, so does the piece of order p^i * q^j.
+//
+// The proof is by induction on the cycle. Any third prime is scaled away, and then Sands's theorem
+// splits the tiling into shorter ones.
+import ./arithmetic { divides, divides_multiple }
+import ./cyclotomic { has_piece, remainder_at }
+import ./dilation { scaled }
+import ./primality { is_prime, is_prime_factor, multiplicity, power_has_one_prime, primes_of }
+import ./prime_powers { has_level, repeats, repeats_anywhere }
+import ./strands {
+  has_only_primes, is_one_strand, only_strand_has_same_levels, splits, strand, strand_landings,
+  strands_tile,
+}
+import ./t1 { just_one_has_the_level }
+import ./tiling { landings, roles_can_swap, tiles }
+
+// The piece whose order is prime^(level + 1).
+pub spec data Piece { prime: Int, level: Int }
+
+pub spec fn Piece.order(self) -> Int { @prime.power(@level + 1) }
+
+spec fn Piece.period(self) -> Int { @prime.power(@level) }
+
+// Says whether it divides both x^cycle - 1 and the points' polynomial.
+pub spec fn Piece.is_shared(self, points: [Int], cycle: Int) -> Bool {
+  is_prime(@prime)
+    and 0 <= @level < multiplicity(@prime, cycle)
+    and has_level(points, @prime, @level)
+}
+
+// This is `remainder_at` for the product of the two orders.
+spec fn cross_difference(points: [Int], first: Piece, second: Piece, beat: Int) -> Int {
+  order = first.order() * second.order()
+  across = first.period() * second.order()
+  down = first.order() * second.period()
+  landings(points, order, beat - across - down)
+    - landings(points, order, beat - across)
+    - landings(points, order, beat - down)
+    + landings(points, order, beat)
+}
+
+proof fn other_prime_stays(cycle: Int, removed: Int, prime: Int) {
+  require cycle >= 1, is_prime_factor(removed, cycle), is_prime(prime), prime != removed
+  claim multiplicity(prime, cycle / removed) == multiplicity(prime, cycle)
+
+  primality.prime_has_no_other_divisor(removed, prime)
+  primality.multiplicities_add(prime, removed, cycle / removed)
+}
+
+proof fn strand_inherits(
+  points: [Int],
+  offsets: [Int],
+  cycle: Int,
+  prime: Int,
+  start: Int,
+  other: Piece,
+) {
+  spec shorter = strand(points, prime, start)
+
+  require tiles(points, offsets, cycle),
+    is_prime_factor(prime, cycle),
+    splits(points, offsets, prime)
+  require other.is_shared(points, cycle), other.prime != prime
+
+  claim shorter.is_empty()
+    or (tiles(shorter, strand(offsets, prime, offsets[0]), cycle / prime)
+      and other.is_shared(shorter, cycle / prime))
+
+  partner = strand(offsets, prime, offsets[0])
+  other_prime_stays(cycle, prime, other.prime)
+  if is_one_strand(offsets, prime, offsets[0]) {
+    // The offsets lack the other piece, so every strand of the points has to have it.
+    roles_can_swap(points, offsets, cycle)
+    strands_tile(offsets, points, cycle, prime, offsets[0], start)
+    roles_can_swap(partner, shorter, cycle / prime)
+    just_one_has_the_level(points, offsets, cycle, other.prime, other.level)
+    only_strand_has_same_levels(offsets, prime, offsets[0], other.prime, other.level)
+    just_one_has_the_level(shorter, partner, cycle / prime, other.prime, other.level)
+  } else if points.first_where(point => divides(prime, point - start)) is some(member) {
+    arithmetic.divides_sum(prime, member - start, member - points[0])
+    prove every point in points { divides(prime, point - start) } by {
+      arithmetic.divides_sum(prime, point - points[0], points[0] - start)
+    }
+
+    strands_tile(points, offsets, cycle, prime, start, offsets[0])
+    only_strand_has_same_levels(points, prime, start, other.prime, other.level)
+  }
+}
+
+proof fn strand_has_the_level_below(points: [Int], prime: Int, level: Int, start: Int) {
+  require prime >= 2, level >= 1, has_level(points, prime, level)
+  claim has_level(strand(points, prime, start), prime, level - 1)
+
+  shorter = strand(points, prime, start)
+  order = prime.power(level)
+  period = prime.power(level - 1)
+  prove every beat in 0..order {
+    landings(shorter, order, beat - period) == landings(shorter, order, beat)
+  } by {
+    strand_landings(points, prime, start, order, beat)
+    strand_landings(points, prime, start, order, beat - period)
+    repeats_anywhere(points, prime.power(level + 1), order, 1, start + prime * beat)
+  }
+
+  unfold repeats(shorter, order, period)
+}
+
+proof fn strand_repeats(
+  points: [Int],
+  offsets: [Int],
+  cycle: Int,
+  prime: Int,
+  other: Piece,
+  beat: Int,
+) {
+  require tiles(points, offsets, cycle),
+    is_prime_factor(prime, cycle),
+    splits(points, offsets, prime)
+  require other.is_shared(points, cycle), other.prime != prime
+  claim landings(points, prime * other.order(), beat - prime * other.period())
+    == landings(points, prime * other.order(), beat)
+
+  shorter = strand(points, prime, beat)
+  strand_inherits(points, offsets, cycle, prime, beat, other)
+  strand_landings(points, prime, beat, other.order(), 0)
+  strand_landings(points, prime, beat, other.order(), -other.period())
+  if not shorter.is_empty() {
+    repeats_anywhere(shorter, other.order(), other.period(), 1, 0)
+  }
+}
+
+proof fn strand_has_same_difference(points: [Int], first: Piece, second: Piece, beat: Int) {
+  require first.prime >= 2, second.prime >= 2, first.level >= 1
+  claim cross_difference(points, first, second, beat) == cross_difference(
+    strand(points, first.prime, beat),
+    Piece { ..first, level: first.level - 1 },
+    second,
+    0,
+  )
+
+  lower = Piece { ..first, level: first.level - 1 }
+  order = lower.order() * second.order()
+  across = lower.period() * second.order()
+  down = lower.order() * second.period()
+  prove first.order() == first.prime * lower.order()
+    and first.period() == first.prime * lower.period()
+  strand_landings(points, first.prime, beat, order, 0)
+  strand_landings(points, first.prime, beat, order, -across)
+  strand_landings(points, first.prime, beat, order, -down)
+  strand_landings(points, first.prime, beat, order, -across - down)
+}
+
+proof fn holds_in_a_cycle_of_two_primes(
+  points: [Int],
+  offsets: [Int],
+  cycle: Int,
+  first: Piece,
+  second: Piece,
+  beat: Int,
+) {
+  require tiles(points, offsets, cycle), has_only_primes(cycle, first.prime, second.prime)
+  require first.is_shared(points, cycle), second.is_shared(points, cycle)
+  decreases (cycle, Int(not splits(points, offsets, first.prime)))
+  claim cross_difference(points, first, second, beat) == 0
+
+  prime = first.prime
+  if not splits(points, offsets, prime) {
+    strands.one_list_is_one_strand(points, offsets, cycle, prime, second.prime)
+    holds_in_a_cycle_of_two_primes(points, offsets, cycle, second, first, beat)
+  } else if first.level == 0 {
+    prove first.order() == prime and first.period() == 1
+    strand_repeats(points, offsets, cycle, prime, second, beat)
+    strand_repeats(points, offsets, cycle, prime, second, beat - second.order())
+  } else {
+    shorter = strand(points, prime, beat)
+    strand_has_same_difference(points, first, second, beat)
+    if not shorter.is_empty() {
+      strand_inherits(points, offsets, cycle, prime, beat, second)
+      strand_has_the_level_below(points, prime, first.level, beat)
+      prove every other in 2..=cycle / prime {
+        if divides(other, cycle / prime) { divides(other, cycle) }
+      } by {
+        arithmetic.divides_product(other, cycle / prime, prime)
+      }
+
+      lower = Piece { ..first, level: first.level - 1 }
+      holds_in_a_cycle_of_two_primes(
+        shorter,
+        strand(offsets, prime, offsets[0]),
+        cycle / prime,
+        lower,
+        second,
+        0,
+      )
+    }
+  }
+}
+
+proof fn scaled_is_one_strand(points: [Int], factor: Int) {
+  require factor >= 1
+  claim is_one_strand(scaled(points, factor), factor, 0)
+    and strand(scaled(points, factor), factor, 0) == points
+
+  prove every point in points {
+    divides(factor, factor * point) and factor * point / factor == point
+  } by {
+    divides_multiple(factor, point, factor * point)
+  }
+
+  prove scaled(points, factor).filter(point => divides(factor, point)) == scaled(points, factor)
+}
+
+proof fn holds_in_any_cycle(
+  points: [Int],
+  offsets: [Int],
+  cycle: Int,
+  first: Piece,
+  second: Piece,
+  beat: Int,
+) {
+  require tiles(points, offsets, cycle), has_only_primes(points.size, first.prime, second.prime)
+  require first.is_shared(points, cycle), second.is_shared(points, cycle)
+  decreases cycle
+  claim cross_difference(points, first, second, beat) == 0
+
+  if primes_of(cycle).first_where(prime => prime != first.prime and prime != second.prime)
+      is some(third) {
+    spread = scaled(points, third)
+    tiling.sizes_multiply(points, offsets, cycle)
+    prove not is_prime_factor(third, points.size)
+    dilation.scaling_tiles(points, third, offsets, cycle)
+    scaled_is_one_strand(points, third)
+    strands_tile(spread, offsets, cycle, third, 0, 0)
+    other_prime_stays(cycle, third, first.prime)
+    other_prime_stays(cycle, third, second.prime)
+    holds_in_any_cycle(points, strand(offsets, third, 0), cycle / third, first, second, beat)
+  } else {
+    holds_in_a_cycle_of_two_primes(points, offsets, cycle, first, second, beat)
+  }
+}
+
+proof fn product_has_two_primes(first: Piece, second: Piece) {
+  require is_prime(first.prime),
+    is_prime(second.prime),
+    first.prime < second.prime,
+    first.level >= 0,
+    second.level >= 0
+  claim primes_of(first.order() * second.order()) == [first.prime, second.prime]
+
+  order = first.order() * second.order()
+  prove every prime in 2..=max(order, second.prime) {
+    is_prime_factor(prime, order) == (prime == first.prime or prime == second.prime)
+  } by {
+    power_has_one_prime(first.prime, first.level + 1, prime)
+    power_has_one_prime(second.prime, second.level + 1, prime)
+    if is_prime(prime) {
+      primality.prime_divides_a_factor(prime, first.order(), second.order())
+    }
+  }
+
+  prove is_prime_factor(first.prime, order) and is_prime_factor(second.prime, order)
+  prove primes_of(order).has(first.prime) and primes_of(order).has(second.prime)
+  same_members_sorted(primes_of(order), [first.prime, second.prime], (a, b) => a < b)
+}
+
+pub proof fn has_the_product(
+  points: [Int],
+  offsets: [Int],
+  cycle: Int,
+  first: Piece,
+  second: Piece,
+) {
+  require tiles(points, offsets, cycle), primes_of(points.size) == [first.prime, second.prime]
+  require first.is_shared(points, cycle), second.is_shared(points, cycle)
+  claim has_piece(points, first.order() * second.order())
+
+  order = first.order() * second.order()
+  prove primes_of(points.size)[0] < primes_of(points.size)[1]
+  product_has_two_primes(first, second)
+  divides_multiple(first.prime, first.period() * second.order(), order)
+  divides_multiple(second.prime, first.order() * second.period(), order)
+  prove every beat in 0..order {
+    remainder_at(points, order, [first.prime, second.prime], beat) == 0
+  } by {
+    holds_in_any_cycle(points, offsets, cycle, first, second, beat)
+    unfold remainder_at(points, order, [first.prime, second.prime], beat) 3
+  }
+
+  unfold has_piece(points, order)
+}
