@@ -1,4 +1,5 @@
 import cli
+import ./canon { has_no_canon }
 import ./report
 import ./rhythm { Cycle, Rhythm }
 import ./solver { CanonLimit, Findings, Timer, Verdict, solve }
@@ -32,6 +33,8 @@ Printer is Findings {
   }
 
   fn canon(self, number: Int, entries: [u8]) {
+    claim report.print_grid(@rhythm, number, entries) called and report.print_grid.calls.size == 1
+
     Console.print("")
     report.print_grid(@rhythm, number, entries)
 
@@ -50,6 +53,22 @@ fn exit_code(verdict: Verdict) -> u8 {
 }
 
 fn main() -> u8 {
+  // It only exits with 1 if the rhythm that was asked about has no canon.
+  claim before solve(given, most) {
+    any cli.read<Options>(_, _, _, _, _) returned asked {
+      given.cycle == asked.cycle
+        and given.beats == asked.beats.sorted()
+        and most == asked.max_canons
+    }
+  }
+
+  claim if result == 1 {
+    any solve(given, _) returned _ { has_no_canon(given) }
+  }
+
+  claim (result == 3) == (solve returned :out_of_time(_))
+  claim before report.conclusion(shown, said) { solve(shown, _) returned said }
+
   options = cli.read<Options>("interlock") catch e { return cli.report(e) }
   rhythm = Rhythm(options.cycle, options.beats) catch mistake {
     return cli.report(cli.invalid("interlock", "{mistake}"))

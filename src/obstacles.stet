@@ -36,11 +36,23 @@ pub spec fn lists_pieces(rhythm: Rhythm, are_dividing: Bool, orders: [Int]) -> B
   }
 }
 
+// Says whether the facts that are given as the reason are true of the rhythm.
+spec fn is_true_of(rhythm: Rhythm, obstacle: Obstacle) -> Bool {
+  match obstacle {
+    :uneven => not divides(rhythm.beats.size, rhythm.cycle)
+    :wrong_voice_count(lacking, multiple) => not divides(multiple, rhythm.cycle / rhythm.beats.size)
+      and every order in lacking { not has_piece(rhythm.beats, order) }
+    :lacks_product(first, second) => has_piece(rhythm.beats, first)
+      and has_piece(rhythm.beats, second)
+      and not has_piece(rhythm.beats, first * second)
+  }
+}
+
 // `factors` has the order of each piece of x^n - 1 that divides the rhythm. A rhythm with no
 // obstacle may still have no canon.
 pub fn find_obstacle(rhythm: Rhythm, factors: [Int]) -> Obstacle? {
   proved require lists_pieces(rhythm, true, factors)
-  claim if result is not none { has_no_canon(rhythm) }
+  claim if result is some(obstacle) { has_no_canon(rhythm) and is_true_of(rhythm, obstacle) }
 
   if rhythm.cycle % rhythm.beats.size != 0 {
     proof uneven_has_no_canon(rhythm)
@@ -54,7 +66,7 @@ pub fn find_obstacle(rhythm: Rhythm, factors: [Int]) -> Obstacle? {
 // order is a power of p is p at x = 1. So each such piece that's left to B puts a p in that number.
 fn prime_power_obstacle(rhythm: Rhythm, factors: [Int]) -> Obstacle? {
   proved require lists_pieces(rhythm, true, factors)
-  claim if result is not none { has_no_canon(rhythm) }
+  claim if result is some(obstacle) { has_no_canon(rhythm) and is_true_of(rhythm, obstacle) }
 
   voices = rhythm.cycle / rhythm.beats.size
   for prime in prime_factors(rhythm.cycle) {
@@ -75,7 +87,7 @@ fn prime_power_obstacle(rhythm: Rhythm, factors: [Int]) -> Obstacle? {
 // three or more, so those rhythms have to be left to the search.
 fn product_obstacle(rhythm: Rhythm, factors: [Int]) -> Obstacle? {
   proved require lists_pieces(rhythm, true, factors)
-  claim if result is not none { has_no_canon(rhythm) }
+  claim if result is some(obstacle) { has_no_canon(rhythm) and is_true_of(rhythm, obstacle) }
 
   [p, q] = prime_factors(rhythm.beats.size) else return none
   for i, first in powers_dividing(p, rhythm.cycle) {

@@ -38,6 +38,7 @@ pub fn powers_dividing(prime: Int, number: Int) -> List<Int> {
   require prime >= 2, number >= 1
   claim result.size == multiplicity(prime, number)
   claim every i in 0..result.size { result[i] == prime.power(i + 1) }
+  claim every each in result { each > 1 and divides(each, number) }
 
   var powers = List<Int>(), power = 1
   while number / power % prime == 0 {

@@ -128,6 +128,8 @@ fn explanation(rhythm: Rhythm, obstacle: Obstacle) -> Text {
 }
 
 pub fn conclusion(rhythm: Rhythm, verdict: Verdict) -> Text {
+  claim result.starts_with("No canon is possible") == (verdict is :obstructed(_) | :nothing_fits)
+
   impossible = "No canon is possible in a cycle of {rhythm.cycle}."
   match verdict {
     :obstructed(obstacle) => "{impossible}\n{explanation(rhythm, obstacle)}"

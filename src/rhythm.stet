@@ -27,6 +27,10 @@ pub Mistake is Shown {
 // The struck beats may come in any order.
 pub fn Rhythm.new(cycle: Cycle, struck: [Int]) -> Rhythm {
   claim if succeeds { result.cycle == cycle and result.beats == struck.sorted() }
+  claim succeeds
+    == (struck.size > 0
+      and struck.all_distinct(beat => beat)
+      and every beat in struck { 0 <= beat < cycle })
 
   beats = struck.sorted()
   if beats.is_empty() { fail Mistake.no_beats }

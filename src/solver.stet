@@ -42,6 +42,8 @@ pub fn solve(rhythm: Rhythm, max_canons: CanonLimit?) -> Verdict {
     lists_pieces(rhythm, true, shown_dividing) and lists_pieces(rhythm, false, shown_others)
   }
 
+  claim if result is not :out_of_time(_) { Findings.factors.calls.size == 1 }
+
   // Once the time has run out, there's no other verdict.
   claim (result is :out_of_time(_)) == (Timer.is_up() returned true)
 
