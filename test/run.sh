@@ -63,3 +63,8 @@ expect_text out "That's the only canon"
 
 expect_exit 1 "$PROGRAM" --cycle 281474976710597 0 1
 expect_text out "isn't a multiple of 2"
+
+# A cycle that's too long for any machine's memory gets no verdict.
+expect_exit 102 "$PROGRAM" --cycle 281474976710656 0 1
+expect_text err 'ran out of memory'
+if grep -qi 'canon' out; then echo "expected no verdict, but got: $(cat out)"; exit 1; fi
