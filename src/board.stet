@@ -3,7 +3,7 @@ part proofs/board
 
 import cost
 import ./clashes { Clashes, is_clash, lists_clashes }
-import ./rhythm { Cycle, Rhythm, beat_after, distance, steps_between }
+import ./rhythm { Rhythm, beat_after, distance, steps_between }
 
 // A decision that a voice enters on a beat, or that none does.
 pub data Choice { entry: Int, enters: Bool }

@@ -38,7 +38,6 @@ fn earliest_rotation(entries: [u8]) -> List<u8> {
   twice = entries + entries
   var best = 0
   for shift in 1..size {
-    prove twice[shift..shift + size] == rotated(entries, shift)
     if twice[best..best + size] < twice[shift..shift + size] { best = shift }
   }
 
@@ -77,6 +76,8 @@ pub fn Catalog.add(edit self, entries: [u8]) -> List<u8>? {
     every earlier in old @listed { not is_rotation(earlier, added) }
   }
 
+  claim every earlier in old @listed { @listed.has(earlier) }
+  claim if result is some(added) { @listed.has(added) }
   claim @covers(entries)
   claim every other: List<u8> {
     if (old self).covers(other) { @covers(other) }

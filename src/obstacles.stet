@@ -8,7 +8,7 @@ part proofs/obstacles
 import ./canon { has_no_canon, is_canon, plays }
 import ./entries { hit }
 import ./primes { powers_dividing, prime_factors }
-import ./rhythm { Rhythm, steps_between }
+import ./rhythm { Rhythm }
 import ./theory/arithmetic { divides }
 import ./theory/cyclotomic { has_piece }
 import ./theory/primality { is_prime, multiplicity, primes_of }

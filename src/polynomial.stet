@@ -71,7 +71,6 @@ fn Polynomial.times_binomial(self, degree: Int) -> Polynomial {
   for exponent, coefficient in @coefficients {
     spec terms = @coefficients.entry_list()[..done]
 
-    invariant done == @coefficients.size - _rest.size()
     invariant every order: Int {
       every other in 0..order {
         product.at(order, other)
@@ -99,23 +98,12 @@ fn Polynomial.remainder_by_binomial(self, degree: Int) -> Polynomial {
   for exponent, coefficient in @coefficients {
     spec terms = @coefficients.entry_list()[..done]
 
-    invariant done == @coefficients.size - _rest.size()
     invariant every other in 0..degree {
       remainder.at(degree, other) == terms_at(terms, degree, other)
     }
 
     spec done += 1
-    prove every other in 0..degree {
-      divides(degree, other - exponent.floor_mod(degree)) == divides(degree, other - exponent)
-    } by {
-      arithmetic.divides_all_but_remainder(degree, exponent)
-      arithmetic.divides_both_or_neither(
-        degree,
-        other - exponent.floor_mod(degree),
-        other - exponent,
-      )
-    }
-
+    proof wrapping_changes_nothing(exponent, degree)
     remainder.add_term(coefficient, exponent.floor_mod(degree))
   }
 

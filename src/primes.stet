@@ -11,7 +11,6 @@ pub fn prime_factors(number: Int) -> List<Int> {
 
   var primes = List<Int>(), rest = number, candidate = 2
   while candidate <= rest / candidate {
-    invariant 2 <= candidate <= number + 1 and 1 <= rest <= number
     invariant is_left(rest, candidate, number) and primes == primes_below(candidate, number)
 
     proof candidate_is_done(rest, candidate, number)
@@ -44,7 +43,6 @@ pub fn powers_dividing(prime: Int, number: Int) -> List<Int> {
   while number / power % prime == 0 {
     invariant power == prime.power(powers.size) and divides(power, number)
     invariant powers.size + multiplicity(prime, number / power) == multiplicity(prime, number)
-    invariant every i in 0..powers.size { powers[i] == prime.power(i + 1) }
 
     proof arithmetic.divides_multiple(power * prime, number / power / prime, number)
     power *= prime

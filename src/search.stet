@@ -6,7 +6,7 @@ part proofs/search
 
 import cost
 import ./board { Board, Choice, batch_size, collide }
-import ./canon { has_no_collision, is_canon, is_struck, plays }
+import ./canon { is_canon, is_struck, plays }
 import ./clashes { Clashes }
 import ./entries { hit, rest }
 import ./rhythm { Rhythm }
@@ -144,7 +144,6 @@ fn Search.backtrack(edit self) {
   claim cost.steps() <= 10 * (@rhythm().cycle + old @choices.size)
 
   while not @choices.is_empty() {
-    invariant @choices.size <= old @choices.size
     invariant cost.steps()
       <= 5 * (old @choices.size - @choices.size)
         + if @choices.is_empty() { 5 * @rhythm().cycle } else { 0 }

@@ -8,21 +8,6 @@ spec fn starts_of(entries: [u8]) -> List<Int> {
 proof fn lands_if_struck(rhythm: Rhythm, entry: Int, beat: Int) {
   require 0 <= entry < rhythm.cycle, 0 <= beat < rhythm.cycle
   claim landings(rhythm.beats, rhythm.cycle, beat - entry) == Int(rhythm.strikes(entry, beat))
-
-  cycle = rhythm.cycle
-  steps = steps_between(entry, beat, cycle)
-  arithmetic.divides_all_but_remainder(cycle, beat - entry)
-  prove every point in rhythm.beats {
-    divides(cycle, beat - entry - point) == (point == steps)
-  } by {
-    arithmetic.divides_both_or_neither(cycle, beat - entry - point, steps - point)
-    arithmetic.small_multiple_is_zero(cycle, steps - point)
-  }
-
-  unfold landings(rhythm.beats, cycle, beat - entry)
-  if rhythm.beats.find(steps) is some(at) {
-    sum_differs_at(rhythm.beats, at, point => Int(divides(cycle, beat - entry - point)), _ => 0)
-  }
 }
 
 proof fn canon_is_a_tiling(rhythm: Rhythm, entries: [u8]) {
@@ -97,7 +82,6 @@ proof fn wrong_voice_count_has_no_canon(rhythm: Rhythm, factors: [Int], prime: I
   claim has_no_canon(rhythm)
 
   levels = range_list(0, powers.size)
-  prove powers == levels.map(level => prime.power(level + 1))
   prove every level in levels {
     factors.has(prime.power(level + 1)) == has_level(rhythm.beats, prime, level)
   } by {
@@ -109,7 +93,6 @@ proof fn wrong_voice_count_has_no_canon(rhythm: Rhythm, factors: [Int], prime: I
     canon_is_a_tiling(rhythm, target)
     tiling.sizes_multiply(rhythm.beats, starts_of(target), rhythm.cycle)
     t1.lacking_levels_divide_offsets(rhythm.beats, starts_of(target), rhythm.cycle, prime)
-    unfold divides(prime.power(lacking), starts_of(target).size)
   }
 }
 
@@ -123,10 +106,7 @@ proof fn lacking_product_has_no_canon(rhythm: Rhythm, factors: [Int], first: Pie
     not factors.has(first.order() * second.order())
   claim has_no_canon(rhythm) and not has_piece(rhythm.beats, first.order() * second.order())
 
-  prove is_prime(primes_of(rhythm.beats.size)[0]) and is_prime(primes_of(rhythm.beats.size)[1])
-
   level_is_listed(rhythm, factors, first.prime, first.level)
-  level_is_listed(rhythm, factors, second.prime, second.level)
 
   // The product divides the cycle, so it would have been listed if it divided the rhythm.
   rest = rhythm.cycle / first.order()
@@ -134,7 +114,6 @@ proof fn lacking_product_has_no_canon(rhythm: Rhythm, factors: [Int], first: Pie
   primality.multiplicities_add(second.prime, first.order(), rest)
   primality.power_divides(second.prime, second.level + 1, rest)
   arithmetic.common_factor_cancels(first.order(), second.order(), rest)
-  prove not has_piece(rhythm.beats, first.order() * second.order())
 
   prove every target: List<u8> { not is_canon(rhythm, target) } by {
     canon_is_a_tiling(rhythm, target)

@@ -29,7 +29,6 @@ proof fn one_more_binomial(
   } by {
     lower = exponent - order / prime
     wrapped = lower.floor_mod(order)
-    arithmetic.divides_all_but_remainder(order, lower)
     cyclotomic.remainder_repeats(points, order, primes, lower, wrapped)
     terms_repeat(before.coefficients.entry_list(), order, lower, wrapped)
   }
@@ -41,8 +40,6 @@ proof fn terms_repeat(terms: [MapEntry<Int, Int>], order: Int, exponent: Int, ot
 
   prove every term in terms {
     divides(order, exponent - term.key) == divides(order, other - term.key)
-  } by {
-    arithmetic.divides_both_or_neither(order, exponent - term.key, other - term.key)
   }
 }
 
@@ -51,24 +48,13 @@ proof fn coefficients_are_stored(remainder: Polynomial, order: Int) {
   claim every exponent in 0..order {
     remainder.at(order, exponent) == (remainder.coefficients.get(exponent) else 0)
   }
+}
 
-  terms = remainder.coefficients.entry_list()
-  prove every exponent in 0..order {
-    remainder.at(order, exponent) == (remainder.coefficients.get(exponent) else 0)
+proof fn wrapping_changes_nothing(exponent: Int, degree: Int) {
+  require degree >= 1
+  claim every other in 0..degree {
+    divides(degree, other - exponent.floor_mod(degree)) == divides(degree, other - exponent)
   } by {
-    prove every term in terms {
-      divides(order, exponent - term.key) == (exponent == term.key)
-    } by {
-      arithmetic.small_multiple_is_zero(order, exponent - term.key)
-    }
-
-    if terms.find_where(term => term.key == exponent) is some(at) {
-      sum_differs_at(
-        terms,
-        at,
-        term => if divides(order, exponent - term.key) { term.value } else { 0 },
-        _ => 0,
-      )
-    }
+    arithmetic.divides_both_or_neither(degree, other - exponent.floor_mod(degree), other - exponent)
   }
 }

@@ -42,11 +42,9 @@ proof fn other_primes_remain(rest: Int, factor: Int, prime: Int) {
   decreases rest
   claim divides(prime, without_factor(rest, factor)) == (prime != factor and divides(prime, rest))
 
-  unfold divides(factor, rest)
   if rest % factor == 0 {
     other_primes_remain(rest / factor, factor, prime)
     primality.prime_divides_a_factor(prime, factor, rest / factor)
-    primality.prime_has_no_other_divisor(factor, prime)
   }
 }
 
@@ -57,8 +55,6 @@ proof fn candidate_is_done(rest: Int, candidate: Int, number: Int) {
     == primes_below(candidate, number) + if rest % candidate == 0 { [candidate] } else { [] }
 
   first_divisor_is_prime(rest, candidate, number)
-  unfold is_left(rest, candidate, number)
-  unfold is_left(without_factor(rest, candidate), candidate + 1, number)
   if rest % candidate == 0 {
     prove every prime in 2..=number {
       if is_prime(prime) {
@@ -79,12 +75,9 @@ proof fn last_factor_is_prime(rest: Int, candidate: Int, number: Int) {
     if divisor < candidate {
       no_small_divisor_is_left(rest, candidate, number, divisor)
     } else {
-      product_grows(candidate, candidate, divisor, rest / divisor)
       no_small_divisor_is_left(rest, candidate, number, rest / divisor)
     }
   }
-
-  unfold is_prime(rest)
 }
 
 proof fn one_prime_is_left(rest: Int, candidate: Int, number: Int, limit: Int) {
@@ -98,15 +91,10 @@ proof fn one_prime_is_left(rest: Int, candidate: Int, number: Int, limit: Int) {
   unfold is_left(rest, candidate, number)
   if rest > 1 {
     last_factor_is_prime(rest, candidate, number)
-    primality.prime_has_no_other_divisor(rest, rest)
     primality.prime_has_no_other_divisor(rest, limit - 1)
-    prove is_prime_factor(rest, rest)
   }
 
-  if limit > candidate {
-    one_prime_is_left(rest, candidate, number, limit - 1)
-    prove is_prime_factor(limit - 1, number) == (limit - 1 == rest)
-  }
+  if limit > candidate { one_prime_is_left(rest, candidate, number, limit - 1) }
 }
 
 // Says whether a divisor of the number has no prime factors but these.
@@ -132,19 +120,14 @@ proof fn product_is_a_divisor(primes: [Int], prime: Int, exponent: Int, divisor:
   claim is_made_of(primes + [prime], divisor * prime.power(exponent), number)
 
   power = prime.power(exponent)
-  unfold is_made_of(primes, divisor, number)
-  prove not is_prime_factor(prime, divisor)
   primality.multiplicities_add(prime, divisor, number / divisor)
   primality.power_divides(prime, exponent, number / divisor)
-  arithmetic.common_factor_cancels(divisor, power, number / divisor)
   prove every other in 2..=divisor * power {
     if is_prime_factor(other, divisor * power) { (primes + [prime]).has(other) }
   } by {
     primality.prime_divides_a_factor(other, divisor, power)
     primality.power_has_one_prime(prime, exponent, other)
   }
-
-  unfold is_made_of(primes + [prime], divisor * power, number)
 }
 
 proof fn divisor_is_a_product(primes: [Int], prime: Int, divisor: Int, number: Int) {
@@ -163,15 +146,6 @@ proof fn divisor_is_a_product(primes: [Int], prime: Int, divisor: Int, number: I
   arithmetic.divides_is_transitive(power, divisor, number)
   arithmetic.common_factor_cancels(power, prime, rest)
   arithmetic.divides_multiple(rest, power, divisor)
-  arithmetic.divides_is_transitive(rest, divisor, number)
-  unfold is_made_of(primes + [prime], divisor, number)
-  prove every other in 2..=rest {
-    if is_prime_factor(other, rest) { primes.has(other) }
-  } by {
-    arithmetic.divides_is_transitive(other, rest, divisor)
-  }
-
-  unfold is_made_of(primes, rest, number)
 }
 
 proof fn one_more_prime(found: [Int], primes: [Int], prime: Int, powers: [Int], number: Int) {
@@ -183,9 +157,7 @@ proof fn one_more_prime(found: [Int], primes: [Int], prime: Int, powers: [Int], 
 
   claim lists_divisors(found + added, primes + [prime], number)
 
-  prove every divisor in found { is_made_of(primes + [prime], divisor, number) } by {
-    product_is_a_divisor(primes, prime, 0, divisor, number)
-  }
+  prove every divisor in found { is_made_of(primes + [prime], divisor, number) }
 
   prove every i, power in powers {
     every divisor in found { is_made_of(primes + [prime], divisor * power, number) }
@@ -209,7 +181,6 @@ proof fn only_one_has_no_primes(number: Int) {
   require number >= 1
   claim lists_divisors([1], [], number)
 
-  arithmetic.divides_multiple(1, number, number)
   prove every divisor in 2..=number { not is_made_of([], divisor, number) } by {
     prove is_prime_factor(primality.some_prime_of(divisor), divisor)
   }
@@ -218,12 +189,4 @@ proof fn only_one_has_no_primes(number: Int) {
 proof fn is_made_of_all_primes(divisor: Int, number: Int) {
   require number >= 1
   claim is_made_of(primes_of(number), divisor, number) == divides(divisor, number)
-
-  if divides(divisor, number) {
-    prove every prime in 2..=divisor {
-      if is_prime_factor(prime, divisor) { primes_of(number).has(prime) }
-    } by {
-      arithmetic.divides_is_transitive(prime, divisor, number)
-    }
-  }
 }

@@ -12,69 +12,37 @@ pub spec fn divides(divisor: Int, number: Int) -> Bool {
 pub proof fn divides_multiple(divisor: Int, times: Int, number: Int) {
   require divisor >= 1, number == divisor * times
   claim divides(divisor, number) and number / divisor == times
-
-  unfold divides(divisor, number)
 }
 
 pub proof fn divides_sum(divisor: Int, a: Int, b: Int) {
   require divides(divisor, a), divides(divisor, b)
   claim divides(divisor, a + b) and divides(divisor, a - b)
-
-  divides_multiple(divisor, a / divisor + b / divisor, a + b)
-  divides_multiple(divisor, a / divisor - b / divisor, a - b)
 }
 
 pub proof fn divides_product(divisor: Int, number: Int, times: Int) {
   require divides(divisor, number)
   claim divides(divisor, number * times)
-
-  divides_multiple(divisor, number / divisor * times, number * times)
 }
 
 pub proof fn divides_is_transitive(a: Int, b: Int, c: Int) {
   claim if divides(a, b) and divides(b, c) { divides(a, c) }
-
-  if divides(a, b) and divides(b, c) { divides_product(a, b, c / b) }
 }
 
 pub proof fn divides_both_or_neither(divisor: Int, a: Int, b: Int) {
   require divides(divisor, a - b)
   claim divides(divisor, a) == divides(divisor, b)
-
-  if divides(divisor, a) { divides_sum(divisor, a, a - b) }
-  if divides(divisor, b) { divides_sum(divisor, b, a - b) }
 }
 
 pub proof fn common_factor_cancels(factor: Int, divisor: Int, number: Int) {
   require factor >= 1, divisor >= 1
   claim divides(factor * divisor, factor * number) == divides(divisor, number)
-
-  if divides(divisor, number) {
-    divides_multiple(factor * divisor, number / divisor, factor * number)
-  }
-
-  if divides(factor * divisor, factor * number) {
-    divides_multiple(divisor, factor * number / (factor * divisor), number)
-  }
 }
 
 pub proof fn divides_all_but_remainder(divisor: Int, number: Int) {
   require divisor >= 1
   claim divides(divisor, number - number.floor_mod(divisor))
-
-  divides_multiple(divisor, number.floor_div(divisor), number - number.floor_mod(divisor))
-}
-
-pub proof fn small_multiple_is_zero(divisor: Int, number: Int) {
-  require -divisor < number < divisor
-  claim divides(divisor, number) == (number == 0)
-
-  unfold divides(divisor, number)
 }
 
 pub proof fn sign_is_ignored(divisor: Int, number: Int) {
   claim divides(divisor, -number) == divides(divisor, number)
-
-  if divides(divisor, number) { divides_product(divisor, number, -1) }
-  if divides(divisor, -number) { divides_product(divisor, -number, -1) }
 }

@@ -5,10 +5,7 @@
 // B(x) and A(x^p) B(x) differ by multiples of p. The first covers each beat A(1)^(p-1) times, which
 // isn't such a multiple. So the second leaves no gap, and then it has no strike to spare for a
 // collision.
-import ./arithmetic {
-  divides, divides_both_or_neither, divides_is_transitive, divides_multiple, divides_product,
-  divides_sum,
-}
+import ./arithmetic { divides, divides_is_transitive, divides_multiple }
 import ./primality { is_coprime, is_prime, is_prime_factor, prime_divides_a_factor, some_prime_of }
 import ./tiling { cover, landings, tiles }
 
@@ -38,7 +35,6 @@ proof fn prime_divides_choose(prime: Int, taken: Int) {
   claim divides(prime, choose(prime, taken))
 
   choose_absorbs(prime, taken)
-  divides_multiple(prime, choose(prime - 1, taken - 1), taken * choose(prime, taken))
   prime_divides_a_factor(prime, taken, choose(prime, taken))
 }
 
@@ -119,34 +115,16 @@ proof fn prime_divides_middle_terms(split: Binomial, prime: Int, terms: Int, bea
       - landings(split.offsets, split.cycle, beat - prime * split.last),
   )
 
-  if terms == 1 {
-    divides_multiple(prime, 0, 0)
-  } else {
+  if terms > 1 {
     taken = terms - 1
-    covered = power_cover(
-      split.rest,
-      taken,
-      split.offsets,
-      split.cycle,
-      beat - (prime - taken) * split.last,
-    )
     prime_divides_middle_terms(split, prime, taken, beat)
     prime_divides_choose(prime, taken)
-    divides_product(prime, choose(prime, taken), covered)
-    divides_sum(
-      prime,
-      split.expanded(prime, taken, beat)
-        - landings(split.offsets, split.cycle, beat - prime * split.last),
-      choose(prime, taken) * covered,
-    )
   }
 }
 
 pub proof fn scaled_cover(points: [Int], factor: Int, offsets: [Int], cycle: Int, beat: Int) {
   claim cover(scaled(points, factor), offsets, cycle, beat)
     == points.sum(point => landings(offsets, cycle, beat - factor * point))
-
-  unfold cover(scaled(points, factor), offsets, cycle, beat)
 }
 
 proof fn frobenius(points: [Int], prime: Int, offsets: [Int], cycle: Int, beat: Int) {
@@ -161,18 +139,9 @@ proof fn frobenius(points: [Int], prime: Int, offsets: [Int], cycle: Int, beat: 
   if points.last() is some(last) {
     rest = points[..points.size - 1]
     split = Binomial { rest, last, offsets, cycle }
-    prove points == rest + [last]
     frobenius(rest, prime, offsets, cycle, beat)
     binomial_theorem(split, prime, beat)
     prime_divides_middle_terms(split, prime, prime, beat)
-    divides_sum(
-      prime,
-      split.expanded(prime, prime, beat) - landings(offsets, cycle, beat - prime * last),
-      power_cover(rest, prime, offsets, cycle, beat)
-        - rest.sum(point => landings(offsets, cycle, beat - prime * point)),
-    )
-  } else {
-    divides_multiple(prime, 0, 0)
   }
 }
 
@@ -183,7 +152,6 @@ proof fn power_covers_evenly(points: [Int], power: Int, offsets: [Int], cycle: I
 
   if power == 1 {
     tiling.covers_any_beat(points, offsets, cycle, beat)
-    unfold cover(points, offsets, cycle, beat)
   } else {
     each = points.size.power(power - 2)
     prove every point in points {
@@ -191,13 +159,6 @@ proof fn power_covers_evenly(points: [Int], power: Int, offsets: [Int], cycle: I
     } by {
       power_covers_evenly(points, power - 1, offsets, cycle, beat - point)
     }
-
-    sum_bounds(
-      points,
-      point => power_cover(points, power - 1, offsets, cycle, beat - point),
-      each,
-      each,
-    )
   }
 }
 
@@ -211,14 +172,7 @@ proof fn no_gap_means_no_collision(points: [Int], offsets: [Int], cycle: Int) {
   prove every beat in 0..cycle { cover(points, offsets, cycle, beat) == 1 } by {
     at = cycle - 1 - beat
     sum_without(range_list(0, cycle), at, back => cover(points, offsets, cycle, cycle - 1 - back))
-    sum_le(
-      range_list(0, cycle).without(at),
-      _ => 1,
-      back => cover(points, offsets, cycle, cycle - 1 - back),
-    )
   }
-
-  unfold tiles(points, offsets, cycle)
 }
 
 proof fn scaling_by_a_prime_tiles(points: [Int], prime: Int, offsets: [Int], cycle: Int) {
@@ -230,7 +184,6 @@ proof fn scaling_by_a_prime_tiles(points: [Int], prime: Int, offsets: [Int], cyc
   } by {
     beat = cycle - 1 - back
     frobenius(points, prime, offsets, cycle, beat)
-    scaled_cover(points, prime, offsets, cycle, beat)
     power_covers_evenly(points, prime, offsets, cycle, beat)
     primality.power_has_no_new_prime(points.size, prime - 1, prime)
   }
@@ -244,9 +197,7 @@ pub proof fn scaling_tiles(points: [Int], factor: Int, offsets: [Int], cycle: In
   decreases factor
   claim tiles(scaled(points, factor), offsets, cycle)
 
-  if factor == 1 {
-    prove scaled(points, 1) == points
-  } else {
+  if factor > 1 {
     prime = some_prime_of(factor)
     rest = factor / prime
     divides_multiple(rest, prime, factor)

@@ -1,7 +1,7 @@
 // Primes, and numbers that have none in common.
 import ./arithmetic {
   divides, divides_both_or_neither, divides_is_transitive, divides_multiple, divides_product,
-  divides_sum, common_factor_cancels,
+  common_factor_cancels,
 }
 
 pub spec fn is_prime(number: Int) -> Bool {
@@ -78,10 +78,6 @@ pub spec fn some_prime_of(number: Int) -> Int {
 pub proof fn prime_has_no_other_divisor(prime: Int, divisor: Int) {
   require is_prime(prime)
   claim divides(divisor, prime) == (divisor == 1 or divisor == prime)
-
-  unfold is_prime(prime)
-  divides_multiple(1, prime, prime)
-  divides_multiple(prime, 1, prime)
 }
 
 // The greatest common divisor of a and b, which is a * of_first + b * of_second.
@@ -112,8 +108,6 @@ pub proof fn prime_divides_a_factor(prime: Int, a: Int, b: Int) {
   require is_prime(prime), a >= 0
   claim divides(prime, a * b) == (divides(prime, a) or divides(prime, b))
 
-  if divides(prime, a) { divides_product(prime, a, b) }
-  if divides(prime, b) { divides_product(prime, b, a) }
   if divides(prime, a * b) and not divides(prime, a) {
     common = bezout(prime, a)
     prime_has_no_other_divisor(prime, common.divisor)
@@ -126,14 +120,9 @@ pub proof fn power_divides(prime: Int, exponent: Int, number: Int) {
   decreases exponent
   claim divides(prime.power(exponent), number) == (exponent <= multiplicity(prime, number))
 
-  if exponent == 0 {
-    divides_multiple(1, number, number)
-  } else if divides(prime, number) {
+  if exponent == 0 {} else if divides(prime, number) {
     power_divides(prime, exponent - 1, number / prime)
     common_factor_cancels(prime, prime.power(exponent - 1), number / prime)
-  } else {
-    divides_multiple(prime, prime.power(exponent - 1), prime.power(exponent))
-    divides_is_transitive(prime, prime.power(exponent), number)
   }
 }
 
@@ -147,7 +136,6 @@ pub proof fn multiplicities_add(prime: Int, a: Int, b: Int) {
     divides_multiple(prime, a / prime * b, a * b)
     multiplicities_add(prime, a / prime, b)
   } else if divides(prime, b) {
-    divides_multiple(prime, a * (b / prime), a * b)
     multiplicities_add(prime, a, b / prime)
   }
 }
@@ -160,7 +148,6 @@ pub proof fn power_has_one_prime(prime: Int, exponent: Int, other: Int) {
   if exponent > 0 and is_prime(other) {
     power_has_one_prime(prime, exponent - 1, other)
     prime_divides_a_factor(other, prime, prime.power(exponent - 1))
-    prime_has_no_other_divisor(prime, other)
   }
 }
 

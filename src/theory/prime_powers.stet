@@ -4,13 +4,13 @@
 // what the points cover when they're scaled by each factor in turn.
 import ./arithmetic {
   common_factor_cancels, divides, divides_all_but_remainder, divides_both_or_neither,
-  divides_is_transitive, divides_multiple, divides_product, divides_sum,
+  divides_is_transitive, divides_multiple, divides_sum,
 }
-import ./cyclotomic { has_piece, remainder_at }
+import ./cyclotomic { has_piece }
 import ./dilation { scaled }
 import ./primality {
-  bezout, is_coprime, is_prime, is_prime_factor, multiplicity, power_divides,
-  prime_divides_a_factor, primes_of, some_prime_of,
+  bezout, is_prime, is_prime_factor, multiplicity, power_divides, prime_divides_a_factor, primes_of,
+  some_prime_of,
 }
 import ./tiling { landings, landings_repeat, tiles }
 
@@ -34,19 +34,10 @@ pub proof fn level_is_a_piece(points: [Int], prime: Int, level: Int) {
 
   order = prime.power(level + 1)
   primality.power_has_one_prime(prime, level + 1, prime)
-  prove every other in primes_of(order) { other == prime } by {
-    primality.power_has_one_prime(prime, level + 1, other)
-  }
+  prove every other in primes_of(order) { other == prime }
 
   prove primes_of(order) == [prime]
   divides_multiple(prime, prime.power(level), order)
-  prove every beat in 0..order {
-    remainder_at(points, order, [prime], beat)
-      == landings(points, order, beat - prime.power(level)) - landings(points, order, beat)
-  }
-
-  unfold has_piece(points, order)
-  unfold repeats(points, order, prime.power(level))
 }
 
 pub proof fn repeats_anywhere(points: [Int], cycle: Int, period: Int, times: Int, beat: Int) {
@@ -56,10 +47,8 @@ pub proof fn repeats_anywhere(points: [Int], cycle: Int, period: Int, times: Int
 
   if times > 0 {
     wrapped = beat.floor_mod(cycle)
-    divides_all_but_remainder(cycle, beat)
     landings_repeat(points, cycle, beat, wrapped)
     landings_repeat(points, cycle, beat - period, wrapped - period)
-    unfold repeats(points, cycle, period)
     repeats_anywhere(points, cycle, period, times - 1, beat - period)
   }
 }
@@ -83,7 +72,6 @@ proof fn has_each_missing_prime(number: Int, limit: Int, prime: Int) {
   if limit >= 2 {
     has_each_missing_prime(number, limit - 1, prime)
     prime_divides_a_factor(prime, limit, missing_primes(number, limit - 1))
-    if is_prime(limit) { primality.prime_has_no_other_divisor(limit, prime) }
   }
 }
 
@@ -148,7 +136,6 @@ proof fn walk_in_place(offsets: [Int], order: Int, stride: Int, steps: Int, beat
 
   if steps > 0 {
     walk_in_place(offsets, order, stride, steps - 1, beat)
-    divides_product(order, stride, steps - 1)
     landings_repeat(offsets, order, beat, beat - (steps - 1) * stride)
   }
 }
@@ -213,7 +200,6 @@ proof fn closed_walk_repeats(
 
   if divides(order, stride) {
     walk_in_place(offsets, order, stride, steps, earlier)
-    walk_in_place(offsets, order, stride, steps, beat)
   } else {
     skipped = strides_to_period(prime, level, stride)
     closed_walk_starts_anywhere(offsets, order, stride, steps, beat, skipped)
@@ -340,7 +326,6 @@ proof fn spreads_count_landings(
         - walk(offsets, order, unit * (point - center), steps, beat)
       == steps * change * Int(divides(steps, center - point))
   } by {
-    divides_multiple(order, point - center, steps * (unit * (point - center)))
     closed_walk_repeats(offsets, prime, level, unit * (point - center), steps, beat)
     common_factor_cancels(unit, steps, point - center)
     arithmetic.sign_is_ignored(steps, point - center)
@@ -353,7 +338,6 @@ proof fn spreads_count_landings(
     point => walk(offsets, order, unit * (point - center), steps, earlier)
       - walk(offsets, order, unit * (point - center), steps, beat),
   )
-  unfold landings(points, steps, center)
 }
 
 // Where the offsets fail to repeat, the points have to share their landings out evenly.
@@ -390,8 +374,6 @@ proof fn points_share_evenly(
       beat - period + factor * center,
     )
     scaled_covers_evenly(points, offsets, cycle, prime, level + 1, factor, beat + factor * center)
-    unfold spread_cover(points, offsets, order, center, factor, beat - period)
-    unfold spread_cover(points, offsets, order, center, factor, beat)
   }
 
   sum_over_multiples(
@@ -415,7 +397,6 @@ pub proof fn one_has_the_level(points: [Int], offsets: [Int], cycle: Int, prime:
   order = prime.power(level + 1)
   period = prime.power(level)
   power_divides(prime, level + 1, cycle)
-  divides_multiple(period, 1, period)
   prove every beat in 0..order {
     every center in 0..order {
       landings(offsets, order, beat - period) == landings(offsets, order, beat)
@@ -426,7 +407,4 @@ pub proof fn one_has_the_level(points: [Int], offsets: [Int], cycle: Int, prime:
     points_share_evenly(points, offsets, cycle, prime, level, beat, center - period)
     landings_repeat(points, period, center, center - period)
   }
-
-  unfold repeats(points, order, period)
-  unfold repeats(offsets, order, period)
 }

@@ -1,12 +1,11 @@
 // Taking every p-th beat of a tiling gives a shorter one, if one of its two lists keeps to such
 // beats. Sands's theorem says that one does, if the cycle has only two prime factors.
 import ./arithmetic {
-  common_factor_cancels, divides, divides_both_or_neither, divides_is_transitive, divides_multiple,
-  divides_product,
+  common_factor_cancels, divides, divides_both_or_neither, divides_multiple, divides_product,
 }
 import ./dilation { scaled, scaling_tiles }
 import ./primality { bezout, is_coprime, is_prime, is_prime_factor }
-import ./prime_powers { has_level, repeats, repeats_anywhere }
+import ./prime_powers { has_level, repeats_anywhere }
 import ./tiling { cover, landings, landings_repeat, roles_can_swap, tiles }
 
 // Returns the points that are a whole number of strides from the start, as those numbers.
@@ -39,21 +38,13 @@ pub proof fn strand_landings(points: [Int], stride: Int, start: Int, cycle: Int,
     == landings(points, stride * cycle, start + stride * beat)
 
   unfold landings(strand(points, stride, start), cycle, beat)
-  unfold landings(points, stride * cycle, start + stride * beat)
   if points.last() is some(last) {
     rest = points[..points.size - 1]
     strand_landings(rest, stride, start, cycle, beat)
     unfold landings(strand(rest, stride, start), cycle, beat)
     unfold landings(rest, stride * cycle, start + stride * beat)
-    prove points == rest + [last]
     if divides(stride, last - start) {
       common_factor_cancels(stride, cycle, beat - (last - start) / stride)
-    } else if divides(stride * cycle, start + stride * beat - last) {
-      divides_multiple(
-        stride,
-        beat - cycle * ((start + stride * beat - last) / (stride * cycle)),
-        last - start,
-      )
     }
   }
 }
@@ -74,7 +65,6 @@ pub proof fn strands_tile(
   short = cycle / stride
   first = strand(points, stride, start)
   second = strand(offsets, stride, other_start)
-  prove first == points.map(point => (point - start) / stride)
   prove every beat in 0..short { cover(first, second, short, beat) == 1 } by {
     original = start + other_start + stride * beat
     tiling.covers_any_beat(points, offsets, cycle, original)
@@ -84,12 +74,7 @@ pub proof fn strands_tile(
     } by {
       strand_landings(offsets, stride, other_start, short, beat - (point - start) / stride)
     }
-
-    unfold cover(points, offsets, cycle, original)
-    unfold cover(first, second, short, beat)
   }
-
-  unfold tiles(first, second, short)
 }
 
 spec fn inverse(prime: Int, modulus: Int) -> Int {
@@ -118,7 +103,6 @@ proof fn only_strand_landings(points: [Int], prime: Int, start: Int, order: Int,
     == landings(points, order, start + prime * beat)
 
   undo = inverse(prime, order)
-  prove strand(points, prime, start) == points.map(point => (point - start) / prime)
   prove every point in points {
     divides(order, beat - (point - start) / prime) == divides(order, start + prime * beat - point)
   } by {
@@ -149,22 +133,16 @@ pub proof fn only_strand_has_same_levels(points: [Int], p: Int, start: Int, q: I
       landings(only, order, beat - period) == landings(only, order, beat)
     } by {
       only_strand_landings(points, p, start, order, beat)
-      only_strand_landings(points, p, start, order, beat - period)
       repeats_anywhere(points, order, period, p, start + p * beat)
     }
-
-    unfold repeats(only, order, period)
   } else if has_level(only, q, level) {
     undo = inverse(p, order)
     prove every beat in 0..order {
       landings(points, order, beat - period) == landings(points, order, beat)
     } by {
       landings_from_only_strand(points, p, start, order, beat)
-      landings_from_only_strand(points, p, start, order, beat - period)
       repeats_anywhere(only, order, period, undo, undo * (beat - start))
     }
-
-    unfold repeats(points, order, period)
   }
 }
 
@@ -178,7 +156,6 @@ proof fn landings_from_only_strand(points: [Int], prime: Int, start: Int, order:
 
   undo = inverse(prime, order)
   only_strand_landings(points, prime, start, order, undo * (beat - start))
-  divides_product(order, prime * undo - 1, beat - start)
   landings_repeat(points, order, start + prime * (undo * (beat - start)), beat)
 }
 
@@ -193,38 +170,12 @@ spec fn has_a_unit_gap(points: [Int], p: Int, q: Int) -> Bool {
   }
 }
 
-proof fn gap_in_either_order(points: [Int], a: Int, b: Int, p: Int, q: Int) {
-  require p >= 1, points.has(a), points.has(b)
-  claim divides(p, a - b) or divides(q, a - b) or has_a_unit_gap(points, p, q)
-
-  arithmetic.sign_is_ignored(p, a - b)
-  arithmetic.sign_is_ignored(q, a - b)
-  divides_multiple(p, 0, 0)
-  prove divides(p, a - b)
-    or divides(q, a - b)
-    or is_a_unit_apart(a, b, p, q)
-    or is_a_unit_apart(b, a, p, q)
-}
-
 // Take a point that's off the first's strand for p, and one for q. Two of those three will do.
 proof fn one_strand_or_a_unit_gap(points: [Int], p: Int, q: Int) {
   require p >= 1, points.size > 0
   claim is_one_strand(points, p, points[0])
     or is_one_strand(points, q, points[0])
     or has_a_unit_gap(points, p, q)
-
-  first = points[0]
-  prove every a in points {
-    every b in points {
-      divides(p, a - first) or divides(q, b - first) or has_a_unit_gap(points, p, q)
-    }
-  } by {
-    gap_in_either_order(points, a, first, p, q)
-    gap_in_either_order(points, b, first, p, q)
-    gap_in_either_order(points, a, b, p, q)
-    if divides(p, a - b) { divides_both_or_neither(p, a - first, b - first) }
-    if divides(q, a - b) { divides_both_or_neither(q, a - first, b - first) }
-  }
 }
 
 proof fn unit_is_coprime(unit: Int, size: Int, cycle: Int, p: Int, q: Int) {
@@ -233,19 +184,11 @@ proof fn unit_is_coprime(unit: Int, size: Int, cycle: Int, p: Int, q: Int) {
     divides(size, cycle),
     is_a_unit_apart(unit, 0, p, q)
   claim is_coprime(unit, size)
-
-  prove every prime in 2..=unit { not (is_prime_factor(prime, unit) and divides(prime, size)) } by {
-    divides_is_transitive(prime, size, cycle)
-    prove is_prime_factor(prime, cycle)
-  }
 }
 
 proof fn point_lands_on_itself(points: [Int], cycle: Int, point: Int) {
   require cycle >= 1, points.has(point)
   claim landings(points, cycle, point) >= 1
-
-  divides_multiple(cycle, 0, 0)
-  unfold landings(points, cycle, point)
 }
 
 proof fn no_gap_is_shared(
@@ -262,13 +205,8 @@ proof fn no_gap_is_shared(
 
   beat = point + offset + gap
   tiling.covers_any_beat(points, offsets, cycle, beat)
-  unfold cover(points, offsets, cycle, beat)
   point_lands_on_itself(offsets, cycle, offset)
   point_lands_on_itself(offsets, cycle, offset + gap)
-  if gap != 0 and points.find(point) is some(at) {
-    sum_without(points, at, each => landings(offsets, cycle, beat - each))
-    prove points.without(at).has(point + gap)
-  }
 }
 
 // This is Sands's theorem. If both lists had a unit gap, scaling each by the other's would give a
@@ -293,8 +231,9 @@ pub proof fn one_list_is_one_strand(points: [Int], offsets: [Int], cycle: Int, p
     unit_is_coprime(a - b, offsets.size, cycle, p, q)
     scaling_tiles(points, c - d, offsets, cycle)
     roles_can_swap(scaled(points, c - d), offsets, cycle)
+
+    // Now both lists have a gap of (a - b) * (c - d).
     scaling_tiles(offsets, a - b, scaled(points, c - d), cycle)
-    prove scaled(points, c - d).has((c - d) * a) and scaled(offsets, a - b).has((a - b) * c)
     no_gap_is_shared(
       scaled(offsets, a - b),
       scaled(points, c - d),

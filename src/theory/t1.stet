@@ -1,6 +1,6 @@
 // Coven and Meyerowitz's condition T1: each piece whose order is a power of a prime puts that prime
 // into the number of terms of any polynomial that it divides.
-import ./arithmetic { common_factor_cancels, divides, divides_multiple, divides_sum }
+import ./arithmetic { divides }
 import ./primality { is_prime, multiplicity, power_divides }
 import ./prime_powers { has_level, one_has_the_level, repeats_anywhere }
 import ./tiling { landings, tiles }
@@ -14,12 +14,7 @@ proof fn divides_total(divisor: Int, terms: Int, term: fn(Int) -> Int) {
   decreases terms
   claim divides(divisor, range_list(0, terms).sum(term))
 
-  if terms > 0 {
-    divides_total(divisor, terms - 1, term)
-    divides_sum(divisor, range_list(0, terms - 1).sum(term), term(terms - 1))
-  } else {
-    divides_multiple(divisor, 0, 0)
-  }
+  if terms > 0 { divides_total(divisor, terms - 1, term) }
 }
 
 // Folding a cycle down by a level adds up `prime` counts, which are equal if the points have it.
@@ -32,17 +27,12 @@ proof fn levels_divide_landings(points: [Int], prime: Int, from: Int, to: Int, b
   )
 
   period = prime.power(from)
-  if from == to {
-    divides_multiple(1, landings(points, period, beat), landings(points, period, beat))
-    return
-  }
+  if from == to { return }
 
   order = prime.power(from + 1)
   divisor = prime.power(levels_had(points, prime, from + 1, to))
   prove range_list(from, to) == [from] + range_list(from + 1, to)
   tiling.landings_fold(points, period, prime, beat)
-  prove landings(points, period, beat)
-    == range_list(0, prime).sum(lap => landings(points, order, beat - lap * period))
   if has_level(points, prime, from) {
     each = landings(points, order, beat)
     prove every lap in 0..prime { landings(points, order, beat - lap * period) == each } by {
@@ -56,7 +46,6 @@ proof fn levels_divide_landings(points: [Int], prime: Int, from: Int, to: Int, b
       each,
     )
     levels_divide_landings(points, prime, from + 1, to, beat)
-    common_factor_cancels(prime, divisor, each)
   } else {
     prove every lap in 0..prime {
       divides(divisor, landings(points, order, beat - lap * period))
@@ -91,7 +80,6 @@ pub proof fn lacking_levels_divide_offsets(points: [Int], offsets: [Int], cycle:
     one_has_the_level(points, offsets, cycle, prime, level)
   }
 
-  prove lacking <= levels_had(offsets, prime, 0, levels)
   tiling.sizes_multiply(points, offsets, cycle)
   levels_divide_size(offsets, prime, levels)
   power_divides(prime, lacking, offsets.size)

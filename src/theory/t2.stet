@@ -7,7 +7,7 @@ import ./arithmetic { divides, divides_multiple }
 import ./cyclotomic { has_piece, remainder_at }
 import ./dilation { scaled }
 import ./primality { is_prime, is_prime_factor, multiplicity, power_has_one_prime, primes_of }
-import ./prime_powers { has_level, repeats, repeats_anywhere }
+import ./prime_powers { has_level, repeats_anywhere }
 import ./strands {
   has_only_primes, is_one_strand, only_strand_has_same_levels, splits, strand, strand_landings,
   strands_tile,
@@ -44,7 +44,6 @@ proof fn other_prime_stays(cycle: Int, removed: Int, prime: Int) {
   require cycle >= 1, is_prime_factor(removed, cycle), is_prime(prime), prime != removed
   claim multiplicity(prime, cycle / removed) == multiplicity(prime, cycle)
 
-  primality.prime_has_no_other_divisor(removed, prime)
   primality.multiplicities_add(prime, removed, cycle / removed)
 }
 
@@ -70,21 +69,18 @@ proof fn strand_inherits(
   partner = strand(offsets, prime, offsets[0])
   other_prime_stays(cycle, prime, other.prime)
   if is_one_strand(offsets, prime, offsets[0]) {
-    // The offsets lack the other piece, so every strand of the points has to have it.
     roles_can_swap(points, offsets, cycle)
     strands_tile(offsets, points, cycle, prime, offsets[0], start)
     roles_can_swap(partner, shorter, cycle / prime)
     just_one_has_the_level(points, offsets, cycle, other.prime, other.level)
     only_strand_has_same_levels(offsets, prime, offsets[0], other.prime, other.level)
-    just_one_has_the_level(shorter, partner, cycle / prime, other.prime, other.level)
-  } else if points.first_where(point => divides(prime, point - start)) is some(member) {
-    arithmetic.divides_sum(prime, member - start, member - points[0])
-    prove every point in points { divides(prime, point - start) } by {
-      arithmetic.divides_sum(prime, point - points[0], points[0] - start)
-    }
 
-    strands_tile(points, offsets, cycle, prime, start, offsets[0])
+    // The offsets lack the other piece, so every strand of the points has to have it.
+    just_one_has_the_level(shorter, partner, cycle / prime, other.prime, other.level)
+  } else if points.any(point => divides(prime, point - start)) {
+    // All the points are in this strand.
     only_strand_has_same_levels(points, prime, start, other.prime, other.level)
+    strands_tile(points, offsets, cycle, prime, start, offsets[0])
   }
 }
 
@@ -99,11 +95,8 @@ proof fn strand_has_the_level_below(points: [Int], prime: Int, level: Int, start
     landings(shorter, order, beat - period) == landings(shorter, order, beat)
   } by {
     strand_landings(points, prime, start, order, beat)
-    strand_landings(points, prime, start, order, beat - period)
     repeats_anywhere(points, prime.power(level + 1), order, 1, start + prime * beat)
   }
-
-  unfold repeats(shorter, order, period)
 }
 
 proof fn strand_repeats(
@@ -141,14 +134,9 @@ proof fn strand_has_same_difference(points: [Int], first: Piece, second: Piece, 
 
   lower = Piece { ..first, level: first.level - 1 }
   order = lower.order() * second.order()
-  across = lower.period() * second.order()
-  down = lower.order() * second.period()
   prove first.order() == first.prime * lower.order()
     and first.period() == first.prime * lower.period()
   strand_landings(points, first.prime, beat, order, 0)
-  strand_landings(points, first.prime, beat, order, -across)
-  strand_landings(points, first.prime, beat, order, -down)
-  strand_landings(points, first.prime, beat, order, -across - down)
 }
 
 proof fn holds_in_a_cycle_of_two_primes(
@@ -178,11 +166,6 @@ proof fn holds_in_a_cycle_of_two_primes(
     if not shorter.is_empty() {
       strand_inherits(points, offsets, cycle, prime, beat, second)
       strand_has_the_level_below(points, prime, first.level, beat)
-      prove every other in 2..=cycle / prime {
-        if divides(other, cycle / prime) { divides(other, cycle) }
-      } by {
-        arithmetic.divides_product(other, cycle / prime, prime)
-      }
 
       lower = Piece { ..first, level: first.level - 1 }
       holds_in_a_cycle_of_two_primes(
@@ -204,11 +187,7 @@ proof fn scaled_is_one_strand(points: [Int], factor: Int) {
 
   prove every point in points {
     divides(factor, factor * point) and factor * point / factor == point
-  } by {
-    divides_multiple(factor, point, factor * point)
   }
-
-  prove scaled(points, factor).filter(point => divides(factor, point)) == scaled(points, factor)
 }
 
 proof fn holds_in_any_cycle(
@@ -228,12 +207,10 @@ proof fn holds_in_any_cycle(
       is some(third) {
     spread = scaled(points, third)
     tiling.sizes_multiply(points, offsets, cycle)
-    prove not is_prime_factor(third, points.size)
     dilation.scaling_tiles(points, third, offsets, cycle)
     scaled_is_one_strand(points, third)
     strands_tile(spread, offsets, cycle, third, 0, 0)
     other_prime_stays(cycle, third, first.prime)
-    other_prime_stays(cycle, third, second.prime)
     holds_in_any_cycle(points, strand(offsets, third, 0), cycle / third, first, second, beat)
   } else {
     holds_in_a_cycle_of_two_primes(points, offsets, cycle, first, second, beat)
@@ -259,8 +236,6 @@ proof fn product_has_two_primes(first: Piece, second: Piece) {
     }
   }
 
-  prove is_prime_factor(first.prime, order) and is_prime_factor(second.prime, order)
-  prove primes_of(order).has(first.prime) and primes_of(order).has(second.prime)
   same_members_sorted(primes_of(order), [first.prime, second.prime], (a, b) => a < b)
 }
 
@@ -276,7 +251,6 @@ pub proof fn has_the_product(
   claim has_piece(points, first.order() * second.order())
 
   order = first.order() * second.order()
-  prove primes_of(points.size)[0] < primes_of(points.size)[1]
   product_has_two_primes(first, second)
   divides_multiple(first.prime, first.period() * second.order(), order)
   divides_multiple(second.prime, first.order() * second.period(), order)
@@ -284,8 +258,5 @@ pub proof fn has_the_product(
     remainder_at(points, order, [first.prime, second.prime], beat) == 0
   } by {
     holds_in_any_cycle(points, offsets, cycle, first, second, beat)
-    unfold remainder_at(points, order, [first.prime, second.prime], beat) 3
   }
-
-  unfold has_piece(points, order)
 }

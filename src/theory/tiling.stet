@@ -1,9 +1,6 @@
 // A canon as a tiling: two lists of numbers whose sums land on each beat of a cycle once. Here the
 // rhythm and the entries have the same form, so they can swap roles.
-import ./arithmetic {
-  common_factor_cancels, divides, divides_all_but_remainder, divides_both_or_neither,
-  divides_is_transitive, divides_multiple, small_multiple_is_zero,
-}
+import ./arithmetic { divides, divides_all_but_remainder }
 
 // Returns how many of the points land on this beat, when they're wrapped around a cycle.
 pub spec fn landings(points: [Int], cycle: Int, beat: Int) -> Int {
@@ -37,12 +34,7 @@ pub proof fn landings_repeat(points: [Int], cycle: Int, beat: Int, other: Int) {
 
   prove every point in points {
     divides(cycle, beat - point) == divides(cycle, other - point)
-  } by {
-    divides_both_or_neither(cycle, beat - point, other - point)
   }
-
-  unfold landings(points, cycle, beat)
-  unfold landings(points, cycle, other)
 }
 
 pub proof fn covers_any_beat(points: [Int], offsets: [Int], cycle: Int, beat: Int) {
@@ -57,8 +49,6 @@ pub proof fn covers_any_beat(points: [Int], offsets: [Int], cycle: Int, beat: In
     landings_repeat(offsets, cycle, beat - point, wrapped - point)
   }
 
-  unfold tiles(points, offsets, cycle)
-  unfold cover(points, offsets, cycle, beat)
   unfold cover(points, offsets, cycle, wrapped)
 }
 
@@ -91,10 +81,6 @@ proof fn is_in_one_lap(short: Int, laps: Int, number: Int) {
     divides_all_but_remainder(laps, quotient)
     prove every lap in 0..laps {
       divides(short * laps, number - lap * short) == (lap == its_lap)
-    } by {
-      common_factor_cancels(short, laps, quotient - lap)
-      divides_both_or_neither(laps, quotient - lap, its_lap - lap)
-      small_multiple_is_zero(laps, its_lap - lap)
     }
 
     sum_differs_at(
@@ -103,13 +89,6 @@ proof fn is_in_one_lap(short: Int, laps: Int, number: Int) {
       lap => Int(divides(short * laps, number - lap * short)),
       _ => 0,
     )
-  } else {
-    divides_multiple(short, laps, short * laps)
-    prove every lap in 0..laps { not divides(short * laps, number - lap * short) } by {
-      divides_is_transitive(short, short * laps, number - lap * short)
-      divides_multiple(short, lap, lap * short)
-      divides_both_or_neither(short, number, number - lap * short)
-    }
   }
 }
 
@@ -172,33 +151,16 @@ pub proof fn covers_a_shorter_cycle_evenly(
   } by {
     covers_any_beat(points, offsets, cycle, beat - lap * short)
   }
-
-  sum_bounds(
-    range_list(0, laps),
-    lap => cover(points, offsets, short * laps, beat - lap * short),
-    1,
-    1,
-  )
 }
 
 pub proof fn all_land_on_one_beat(points: [Int], beat: Int) {
   claim landings(points, 1, beat) == points.size
-
-  prove every point in points { divides(1, beat - point) } by {
-    divides_multiple(1, beat - point, beat - point)
-  }
-
-  sum_bounds(points, point => Int(divides(1, beat - point)), 1, 1)
 }
 
 pub proof fn all_cover_one_beat(points: [Int], offsets: [Int], beat: Int) {
   claim cover(points, offsets, 1, beat) == points.size * offsets.size
 
-  prove every point in points { landings(offsets, 1, beat - point) == offsets.size } by {
-    all_land_on_one_beat(offsets, beat - point)
-  }
-
-  sum_bounds(points, point => landings(offsets, 1, beat - point), offsets.size, offsets.size)
+  prove every point in points { landings(offsets, 1, beat - point) == offsets.size }
 }
 
 pub proof fn sizes_multiply(points: [Int], offsets: [Int], cycle: Int) {
@@ -207,9 +169,6 @@ pub proof fn sizes_multiply(points: [Int], offsets: [Int], cycle: Int) {
   claim divides(points.size, cycle) and divides(offsets.size, cycle)
   claim cycle / points.size == offsets.size
 
-  divides_multiple(1, cycle, cycle)
   covers_a_shorter_cycle_evenly(points, offsets, cycle, 1, 0)
   all_cover_one_beat(points, offsets, 0)
-  divides_multiple(points.size, offsets.size, cycle)
-  divides_multiple(offsets.size, points.size, cycle)
 }
