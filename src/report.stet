@@ -3,7 +3,7 @@ part proofs/report
 
 import ./entries { entry_beats, hit, rest }
 import ./obstacles { Obstacle }
-import ./rhythm { Cycle, Rhythm, beat_after }
+import ./rhythm { Rhythm, beat_after }
 import ./solver { Verdict }
 
 fn power_of_x(exponent: Int) -> Text {
@@ -73,15 +73,14 @@ spec fn shows_voice(line: [u8], rhythm: Rhythm, entry: Int) -> Bool {
     }
 }
 
-fn label_width(cycle: Cycle) -> Int { "{cycle - 1}".size + 2 }
-
-fn labeled_row(rhythm: Rhythm, entry: Int) -> Text {
+fn labeled_row(rhythm: Rhythm, entry: Int, label_width: Int) -> Text {
   require 0 <= entry < rhythm.cycle
+  proved require label_width + 2 == margin(rhythm.cycle)
   claim shows_voice(result, rhythm, entry)
 
   proof larger_is_no_shorter(entry, rhythm.cycle - 1)
   row = voice_row(rhythm, entry).into_text() else panic("the marks are ASCII")
-  "{"{entry}".pad_start(label_width(rhythm.cycle))}  {row}"
+  "{"{entry}".pad_start(label_width)}  {row}"
 }
 
 // Prints a line at a time, since a grid can be as large as the cycle squared.
@@ -97,7 +96,8 @@ pub fn print_grid(rhythm: Rhythm, number: Int, canon: [u8]) {
   starts = entry_beats(canon)
   Console.print("Canon {number}: enter on {spaced(starts)}")
 
-  indent = " ".repeat(label_width(rhythm.cycle))
+  label_width = "{rhythm.cycle - 1}".size + 2
+  indent = " ".repeat(label_width)
   for line in ruler(rhythm.cycle) { Console.print("{indent}  {line}") }
   for done, entry in starts {
     invariant Console.print.calls.size == above + done
@@ -105,7 +105,7 @@ pub fn print_grid(rhythm: Rhythm, number: Int, canon: [u8]) {
       shows_voice(Console.print.calls[above + i].args.t, rhythm, starts[i])
     }
 
-    Console.print(labeled_row(rhythm, entry))
+    Console.print(labeled_row(rhythm, entry, label_width))
   }
 }
 
