@@ -13,7 +13,10 @@
 3. A search that runs out of time never declares my rhythm impossible.
 4. If I'm told that my rhythm is impossible, it has no canon.
 5. If I'm told that the list is complete, no canon is missing from it.
-6. Every row of a grid is my rhythm, starting at that voice's entry.
+6. A grid has one row for each voice, which is my rhythm, starting at that voice's entry.
+7. Each cyclotomic factor of my cycle is listed once, and in the right list.
+8. If `--max` tells me that there are more canons, there are.
+9. A search that can't finish stops at my time limit, or soon after it.
 
 ## Other rules
 - Beats may be given in any order. A beat that's given twice is refused, and so is an empty rhythm.
@@ -24,6 +27,6 @@
 - A rhythm that strikes every beat is a canon of one voice.
 - The time limit includes the time that printing takes, but a grid is never cut short.
 - The clock is read between steps, and a step takes time by the length of the cycle. So a cycle of a
-  hundred million beats can overrun the limit by about a second.
+  hundred million beats can overrun the limit by up to about a second.
 - A cycle can have up to 2^48 beats. If it's too long to search in the machine's memory, the command
   says that memory ran out and exits with 102, with no verdict.

@@ -46,22 +46,46 @@ seconds, or as `--time-limit 2m` says.
 | 3 | Time ran out, so there may be canons that weren't listed |
 
 ## What's proved
+These hold for every rhythm and cycle, unless the command crashes, as it does if memory runs out.
+src/canon.stet defines a canon.
+
+Of `solve`, in src/solver.stet:
 - In every canon that's listed, each beat of the cycle is struck by exactly one voice.
 - No canon in the list is a rotation of another.
+- A rhythm that's declared impossible has no canon, whether that's by its number of strikes, by its
+  factors or by a full search.
 - Once the timer says that time is up, the verdict is that time ran out, and never "impossible".
-- If the search finishes, every canon has been listed in one of its rotations. So if it finishes with
-  none, there are none.
-- The row that's drawn for a voice marks just the beats that it strikes.
+- If the list is called complete, every canon is in it, in one of its rotations.
+- No more canons are listed than `--max` allows, and it only ends the list if there's another.
+- Each cyclotomic factor of the cycle, apart from Φ1, is in the right one of the two lists, and
+  nothing else is in either. Here "divides" means the remainder test that's defined in
+  src/theory/cyclotomic.stet. That it agrees with long division is only tested, and the proof of
+  "impossible" doesn't rest on that.
 
-The claims are on `solve` in src/solver.stet and `voice_row` in src/report.stet, and src/canon.stet
-defines a canon.
+Of the command, in src/main.stet and src/report.stet:
+- The rhythm that's solved is the one that was read from the command line.
+- The verdict begins "No canon is possible" just when `solve` declares that, and only then is the
+  exit code 1. It's 3 just when time ran out.
+- Below its title and ruler, a grid has one row for each entry, in order, and nothing else. Each is
+  labeled with its entry, starts in the same column, and marks just the beats that its voice strikes.
+
+Of `Search.step` and `Clashes.step`, between whose calls the clock is read:
+- A step's work grows no faster than the cycle's length plus the number of choices that the search
+  holds. That's a count of operations and not a time, and it takes adding to a set as a fixed cost.
+
+src/theory has the mathematics behind the rejections, none of which is assumed or built into the
+command. Each of its files uses only earlier ones in this order: arithmetic, primality, tiling,
+cyclotomic, dilation (Tijdeman's theorem), prime_powers, t1, strands (Sands's theorem) and t2. T1 and
+T2 are Coven and Meyerowitz's two conditions.
 
 ## What's only tested
-- That a rhythm which is rejected before the search really has no canon. Those rejections rest on
-  counting the strikes, and on Coven and Meyerowitz's conditions T1 and T2. They're compared with a
-  brute-force search for every rhythm in cycles of up to 14 beats, and for six strikes in 24, and
-  tried on rhythms that do have canons in cycles of up to 180.
-- Which cyclotomic factors divide a rhythm. That's compared with schoolbook long division.
-- That the search finishes if it's given the time, and that there are more canons when `--max` says so.
-- Reading the command line and the clock, putting the rows together into a grid, the wording of each
-  verdict, and the exit codes.
+- That the factors agree with schoolbook long division, and are printed once each, in rising order.
+- That the search finishes if it's given the time, and that division catches the impossible rhythms
+  that it should. The second is compared with brute force for every rhythm in cycles of up to 14
+  beats, and for six strikes in 24.
+- That a search stops at its time limit, which is ten seconds by default. That's tested exactly on a
+  fake clock, and to within three seconds on the real one, with up to 50,000 strikes.
+- That what `solve` finds is what's printed. The printed factors and entries are compared with a
+  plain model's, for every rhythm in cycles of up to 8 beats, and for some in cycles of up to 105.
+- A grid's title and ruler, in cycles of up to 1,001 beats.
+- Reading the command line, the rest of the wording, and the other exit codes.

@@ -84,7 +84,7 @@ fn prime_power_obstacle(rhythm: Rhythm, factors: [Int]) -> Obstacle? {
 
 // This is their condition T2. Theorem B2 of "Tiling the integers with translates of one finite set"
 // (1999) shows that it's necessary if the number of strikes has two prime factors. It doesn't cover
-// three or more, so those rhythms have to be left to the search.
+// three or more, so those rhythms have to be left to the search. src/theory/t2.stet proves it.
 fn product_obstacle(rhythm: Rhythm, factors: [Int]) -> Obstacle? {
   proved require lists_pieces(rhythm, true, factors)
   claim if result is some(obstacle) { has_no_canon(rhythm) and is_true_of(rhythm, obstacle) }

@@ -1,4 +1,4 @@
-// Divisibility and primes, for proofs. Nothing in this folder is built into the command.
+// Divisibility, for proofs. Nothing in this folder is built into the command.
 
 pub spec fn divides(divisor: Int, number: Int) -> Bool {
   opaque

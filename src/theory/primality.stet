@@ -120,7 +120,7 @@ pub proof fn power_divides(prime: Int, exponent: Int, number: Int) {
   decreases exponent
   claim divides(prime.power(exponent), number) == (exponent <= multiplicity(prime, number))
 
-  if exponent == 0 {} else if divides(prime, number) {
+  if exponent > 0 and divides(prime, number) {
     power_divides(prime, exponent - 1, number / prime)
     common_factor_cancels(prime, prime.power(exponent - 1), number / prime)
   }
