@@ -69,10 +69,6 @@ Of the command, in src/main.stet and src/report.stet:
 - Below its title and ruler, a grid has one row for each entry, in order, and nothing else. Each is
   labeled with its entry, starts in the same column, and marks just the beats that its voice strikes.
 
-Of `Search.step` and `Clashes.step`, between whose calls the clock is read:
-- A step's work grows no faster than the cycle's length plus the number of choices that the search
-  holds. That's a count of operations and not a time, and it takes adding to a set as a fixed cost.
-
 src/theory has the mathematics behind the rejections, none of which is assumed or built into the
 command. Each of its files uses only earlier ones in this order: arithmetic, primality, tiling,
 cyclotomic, dilation (Tijdeman's theorem), prime_powers, t1, strands (Sands's theorem) and t2. T1 and

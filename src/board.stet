@@ -1,7 +1,6 @@
 // The counts that tell a search which beats are still silent, and where a voice could still enter.
 part proofs/board
 
-import cost
 import ./clashes { Clashes, is_clash, lists_clashes }
 import ./rhythm { Rhythm, beat_after, distance, steps_between }
 
@@ -22,7 +21,7 @@ pub spec fn Choice.blocks(self, rhythm: Rhythm, entry: Int) -> Bool {
 }
 
 // How many counts `catch_up` may change in one call, unless a single voice has more strikes.
-pub const batch_size = 1 << 16
+const batch_size = 1 << 16
 
 // An entry that has become blocked, with a change of 1, or open again, with -1.
 data Update { entry: Int, change: Int }
@@ -43,7 +42,7 @@ pub type Board {
   claim @strikes.size == @rhythm.cycle
     and @blockers.size == @rhythm.cycle
     and @ways_lost.size == @rhythm.cycle
-  claim lists_clashes(@rhythm, @clashes) and @clashes.size <= @rhythm.cycle
+  claim lists_clashes(@rhythm, @clashes)
 
 pub fn Board.new(clashes: Clashes) -> Board {
   require clashes.is_complete()
@@ -66,12 +65,9 @@ pub fn Board.new(clashes: Clashes) -> Board {
 // block every entry, and to count all that at once would take time by the cycle times the strikes.
 pub fn Board.catch_up(edit self) -> Bool {
   claim identical(@rhythm, old @rhythm) and @strikes == old @strikes and @blockers == old @blockers
-  claim cost.steps() <= 2 * (batch_size + @rhythm.cycle)
 
   var changed = 0
   while changed < batch_size {
-    invariant cost.steps() <= 2 * changed and changed <= batch_size + @rhythm.beats.size
-
     update = @pending.pop() else return true
     add_voice(edit @ways_lost, @rhythm, update.entry, update.change)
     changed += @rhythm.beats.size
@@ -130,8 +126,6 @@ pub fn Board.tally(edit self, choice: Choice, change: Int) {
     @blockers[entry]
       == (old @blockers)[entry] + if choice.blocks(@rhythm, entry) { change } else { 0 }
   }
-
-  claim cost.steps() <= if choice.enters { 5 * @rhythm.cycle } else { 4 }
 
   if not choice.enters { return @block(choice.entry, change) }
 

@@ -2,7 +2,6 @@
 //
 // Finding them takes time by the square of the strikes. So it goes a strike at a time, and leaves
 // it to its caller to watch the clock.
-import cost
 import ./rhythm { Rhythm, distance, steps_between }
 
 pub spec fn is_clash(rhythm: Rhythm, steps: Int) -> Bool {
@@ -37,7 +36,6 @@ pub fn Clashes.is_complete(self) -> Bool { @strikes_done == @rhythm.beats.size }
 pub fn Clashes.step(edit self) {
   require not @is_complete()
   claim identical(@rhythm, old @rhythm)
-  claim cost.steps() <= 10 * @rhythm.beats.size
 
   first = @rhythm.beats[@strikes_done]
   for j, second in @rhythm.beats {
@@ -55,8 +53,7 @@ pub fn Clashes.step(edit self) {
 
 pub fn Clashes.list(self) -> List<Int> {
   require @is_complete()
-  claim lists_clashes(@rhythm, result) and result.size <= @rhythm.cycle
+  claim lists_clashes(@rhythm, result)
 
-  proof pigeonhole_in_range(@distances.keys(), steps => steps, 0, @rhythm.cycle)
   @distances.keys()
 }

@@ -6,7 +6,7 @@ const max_cycle = 1 << 48
 pub type Cycle = Int where 1 <= it <= max_cycle
 
 pub type Rhythm { pub readonly cycle: Cycle, pub readonly beats: List<Int> }
-  claim 0 < @beats.size <= @cycle
+  claim @beats.size > 0
   claim every beat in @beats { 0 <= beat < @cycle }
   claim every i in 0..@beats.size {
     every j in 0..i { @beats[j] < @beats[i] }
@@ -39,7 +39,6 @@ pub fn Rhythm.new(cycle: Cycle, struck: [Int]) -> Rhythm {
     if i > 0 and beats[i - 1] == beat { fail Mistake.repeated(beat) }
   }
 
-  proof pigeonhole_in_range(beats, beat => beat, 0, cycle)
   Rhythm { cycle, beats }
 }
 

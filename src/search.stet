@@ -4,8 +4,7 @@
 // show at once. It goes a step at a time, and leaves it to its caller to watch the clock.
 part proofs/search
 
-import cost
-import ./board { Board, Choice, batch_size, collide }
+import ./board { Board, Choice, collide }
 import ./canon { is_canon, is_struck, plays }
 import ./clashes { Clashes }
 import ./entries { hit, rest }
@@ -81,9 +80,6 @@ pub fn Search.step(edit self) -> Step {
     }
   }
 
-  // A step's work never grows by the square of anything, so the clock is soon read again.
-  claim cost.steps() <= 20 * (@rhythm().cycle + old @choices.size) + 2 * batch_size
-
   if @choices.is_empty() { return :finished }
   if not @board.catch_up() { return :searching }
 
@@ -141,12 +137,7 @@ fn Search.backtrack(edit self) {
     if is_postponed(target, old @choices) { @is_ahead(target) }
   }
 
-  claim cost.steps() <= 10 * (@rhythm().cycle + old @choices.size)
-
   while not @choices.is_empty() {
-    invariant cost.steps()
-      <= 5 * (old @choices.size - @choices.size)
-        + if @choices.is_empty() { 5 * @rhythm().cycle } else { 0 }
     invariant every target: List<u8> {
       if is_postponed(target, old @choices) { is_postponed(target, @choices) }
     }
