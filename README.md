@@ -64,8 +64,8 @@ Of `solve`, in src/solver.stet:
 
 Of the command, in src/main.stet and src/report.stet:
 - The rhythm that's solved is the one that was read from the command line.
-- The verdict begins "No canon is possible" just when `solve` declares that, and only then is the
-  exit code 1. It's 3 just when time ran out.
+- The verdict begins "No canon is possible" just when `solve` declares that, and just then the
+  exit code is 1. It's 3 just when time ran out.
 - Below its title and ruler, a grid has one row for each entry, in order, and nothing else. Each is
   labeled with its entry, starts in the same column, and marks just the beats that its voice strikes.
 

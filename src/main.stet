@@ -53,7 +53,8 @@ fn exit_code(verdict: Verdict) -> u8 {
 }
 
 fn main() -> u8 {
-  // It only exits with 1 if the rhythm that was asked about has no canon.
+  // Any valid rhythm is solved, just as it was given.
+  claim after Rhythm.new(_, _) returned _ { solve called and report.conclusion called }
   claim before solve(given, most) {
     any cli.read<Options>(_, _, _, _, _) returned asked {
       given.cycle == asked.cycle
@@ -62,6 +63,8 @@ fn main() -> u8 {
     }
   }
 
+  // The exit code and the last words follow the verdict.
+  claim (result == 1) == (solve returned :obstructed(_) or solve returned :nothing_fits)
   claim if result == 1 {
     any solve(given, _) returned _ { has_no_canon(given) }
   }
