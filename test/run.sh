@@ -68,3 +68,12 @@ expect_text out "isn't a multiple of 2"
 expect_exit 102 "$PROGRAM" --cycle 281474976710656 0 1
 expect_text err 'ran out of memory'
 if grep -qi 'canon' out; then echo "expected no verdict, but got: $(cat out)"; exit 1; fi
+
+# A full disk is reported, whatever the verdict would have been.
+to_full_disk() { "$PROGRAM" "$@" > /dev/full; }
+
+expect_exit 101 to_full_disk --time-limit 2s --cycle 64 0 32
+expect_text err 'output was lost'
+
+expect_exit 101 to_full_disk --cycle 12 0 1 3
+expect_text err 'output was lost'
