@@ -72,6 +72,10 @@ fn main() -> u8 {
   claim (result == 3) == (solve returned :out_of_time(_))
   claim before report.conclusion(shown, said) { solve(shown, _) returned said }
 
+  // Lost output is never passed off as a verdict, and the search doesn't go on after it.
+  claim (result == 101) == (Stdout.flush() returned :failed(_))
+  claim before Timer.is_up() { not (Stdout.flush() returned :failed(_)) }
+
   options = cli.read<Options>("interlock") catch e { return cli.report(e) }
   rhythm = Rhythm(options.cycle, options.beats) catch mistake {
     return cli.report(cli.invalid("interlock", "{mistake}"))

@@ -1,6 +1,6 @@
 // These tests run the real main on a simulated machine.
 import clock { FakeClock }
-import system { FakeEnv }
+import system { FakeEnv, Stdout }
 import server/scenarios { CommandResult, run_command }
 import ./model
 
@@ -141,10 +141,13 @@ test "refuses what isn't a rhythm" with scenarios {
   })
 }
 
+fn command_line(words: Str) -> FakeEnv {
+  FakeEnv { arguments: words.words().map(word => "{word}"), trusts_arguments: true }
+}
+
 // Returns how long a search that can't finish goes on, if the clock moves 10 ms at each reading.
 fn time_taken(options: Str) -> Duration {
-  arguments = "-c 4000 0 1 {options}".words().map(word => "{word}")
-  with Env = FakeEnv { arguments, trusts_arguments: true }, Clock = FakeClock { step: 10 } {
+  with Env = command_line("-c 4000 0 1 {options}"), Clock = FakeClock { step: 10 } {
     before = Clock.monotonic()
     expect main() == 3
 
@@ -160,3 +163,45 @@ test "the search stops as soon as the clock reaches the limit" {
 }
 
 test "the limit is ten seconds by default" { expect time_taken("") == 10s }
+
+// Between them, these reach every kind of verdict.
+const runs_of_each_kind: List<Text> = [
+  "-c 12 0 6",
+  "-c 12 0 6 --max 2",
+  "-c 12 0 1 3",
+  "-c 60 {List.filled_by(15, beat => "{beat} {beat + 17}").join(" ")}",
+  "-c 12 0 6 -t 0s",
+  "-c 64 0 32 -t 50ms",
+]
+
+// Output to a disk that's full after so many lines. As with a real file, only a flush can tell.
+type SmallDisk { lines_left: Int }
+
+SmallDisk is Console {
+  fn print(edit self, _text: Str) { @lines_left -= 1 }
+  forward line
+}
+
+SmallDisk is Stdout {
+  fn flush(self) -> Stdout.flush {
+    if @lines_left < 0 { :failed(:full) } else { :done }
+  }
+
+  forward write, write_unbuffered
+}
+
+test "wherever the disk fills, the command stops and says so" {
+  arguments = each(runs_of_each_kind)
+  var room = 0
+  loop {
+    with Env = command_line(arguments),
+        Clock = FakeClock { step: 1 },
+        Stdout, Console = SmallDisk { lines_left: room } {
+      code = main()
+      expect (code == 101) == (Console.lines_left < 0)
+      if code != 101 { return }
+    }
+
+    room += 1
+  }
+}
