@@ -17,6 +17,7 @@
 7. Each cyclotomic factor of my cycle is listed once, and in the right list.
 8. If `--max` tells me that there are more canons, there are.
 9. A search that can't finish stops at my time limit, or soon after it.
+10. If my output is lost, I'm told so, and the search stops.
 
 ## Other rules
 - Beats may be given in any order. A beat that's given twice is refused, and so is an empty rhythm.

@@ -44,6 +44,8 @@ seconds, or as `--time-limit 2m` says.
 | 1 | No canon is possible in this cycle |
 | 2 | The command line has a mistake |
 | 3 | Time ran out, so there may be canons that weren't listed |
+| 101 | Output was lost, as on a full disk |
+| 102 | Memory ran out |
 
 ## What's proved
 These hold for every rhythm and cycle, unless the command crashes, as it does if memory runs out.
@@ -64,8 +66,9 @@ Of `solve`, in src/solver.stet:
 
 Of the command, in src/main.stet and src/report.stet:
 - The rhythm that's solved is the one that was read from the command line.
-- The verdict begins "No canon is possible" just when `solve` declares that, and just then the
-  exit code is 1. It's 3 just when time ran out.
+- The verdict begins "No canon is possible" just when `solve` declares that. Unless output was lost,
+  the exit code is 1 just then, and 3 just when time ran out.
+- Once a flush says that output was lost, the search stops, and just then the exit code is 101.
 - Below its title and ruler, a grid has one row for each entry, in order, and nothing else. Each is
   labeled with its entry, starts in the same column, and marks just the beats that its voice strikes.
 
@@ -83,5 +86,6 @@ T2 are Coven and Meyerowitz's two conditions.
   fake clock, and to within three seconds on the real one, with up to 50,000 strikes.
 - That what `solve` finds is what's printed. The printed factors and entries are compared with a
   plain model's, for every rhythm in cycles of up to 8 beats, and for some in cycles of up to 105.
+- That a full disk is noticed, whichever line it fills at.
 - A grid's title and ruler, in cycles of up to 1,001 beats.
 - Reading the command line, the rest of the wording, and the other exit codes.

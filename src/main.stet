@@ -1,8 +1,9 @@
 import cli
+import io
 import ./canon { has_no_canon }
 import ./report
 import ./rhythm { Cycle, Rhythm }
-import ./solver { CanonLimit, Findings, Timer, Verdict, solve }
+import ./solver { CanonLimit, Findings, OutputLost, Timer, Verdict, solve }
 
 // Finds the entries at which copies of a rhythm strike every beat of a cycle exactly once.
 data Options {
@@ -25,6 +26,10 @@ Deadline is Timer {
   fn is_up(self) -> Bool { Clock.monotonic() - @started >= @limit }
 }
 
+fn flush() {
+  if Stdout.flush() is :failed(reason) { fail OutputLost { reason } }
+}
+
 type Printer { rhythm: Rhythm }
 
 Printer is Findings {
@@ -40,7 +45,7 @@ Printer is Findings {
 
     // The next canon may be a long way off, and a program that reads this one shouldn't wait for
     // it.
-    _ = Stdout.flush()
+    flush()
   }
 }
 
@@ -52,9 +57,24 @@ fn exit_code(verdict: Verdict) -> u8 {
   }
 }
 
+fn solve_and_print(rhythm: Rhythm, options: Options) -> Verdict {
+  Console.print(report.heading(rhythm))
+  deadline = Deadline { started: Clock.monotonic(), limit: options.time_limit }
+  verdict = with Timer = deadline, Findings = Printer { rhythm } {
+    solve(rhythm, options.max_canons)
+  }
+
+  Console.print("\n{report.conclusion(rhythm, verdict)}")
+  flush()
+  verdict
+}
+
 fn main() -> u8 {
   // Any valid rhythm is solved, just as it was given.
-  claim after Rhythm.new(_, _) returned _ { solve called and report.conclusion called }
+  claim after Rhythm.new(_, _) returned _ {
+    Stdout.flush() returned :failed(_) or (solve called and report.conclusion called)
+  }
+
   claim before solve(given, most) {
     any cli.read<Options>(_, _, _, _, _) returned asked {
       given.cycle == asked.cycle
@@ -64,12 +84,15 @@ fn main() -> u8 {
   }
 
   // The exit code and the last words follow the verdict.
-  claim (result == 1) == (solve returned :obstructed(_) or solve returned :nothing_fits)
+  claim if result != 101 {
+    (result == 1) == (solve returned :obstructed(_) or solve returned :nothing_fits)
+      and (result == 3) == (solve returned :out_of_time(_))
+  }
+
   claim if result == 1 {
     any solve(given, _) returned _ { has_no_canon(given) }
   }
 
-  claim (result == 3) == (solve returned :out_of_time(_))
   claim before report.conclusion(shown, said) { solve(shown, _) returned said }
 
   // Lost output is never passed off as a verdict, and the search doesn't go on after it.
@@ -81,12 +104,9 @@ fn main() -> u8 {
     return cli.report(cli.invalid("interlock", "{mistake}"))
   }
 
-  Console.print(report.heading(rhythm))
-  deadline = Deadline { started: Clock.monotonic(), limit: options.time_limit }
-  verdict = with Timer = deadline, Findings = Printer { rhythm } {
-    solve(rhythm, options.max_canons)
+  verdict = solve_and_print(rhythm, options) catch lost {
+    return io.report(101, "interlock: output was lost: {lost.reason}")
   }
 
-  Console.print("\n{report.conclusion(rhythm, verdict)}")
   exit_code(verdict)
 }

@@ -1,6 +1,6 @@
 // These tests run the real main on a simulated machine.
 import clock { FakeClock }
-import system { FakeEnv, Stdout }
+import system { FakeEnv, FakeStdout, Stdout }
 import server/scenarios { CommandResult, run_command }
 import ./model
 
@@ -147,7 +147,8 @@ fn command_line(words: Str) -> FakeEnv {
 
 // Returns how long a search that can't finish goes on, if the clock moves 10 ms at each reading.
 fn time_taken(options: Str) -> Duration {
-  with Env = command_line("-c 4000 0 1 {options}"), Clock = FakeClock { step: 10 } {
+  env = command_line("-c 4000 0 1 {options}")
+  with Env = env, Clock = FakeClock { step: 10 }, Stdout = FakeStdout.new() {
     before = Clock.monotonic()
     expect main() == 3
 

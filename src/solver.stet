@@ -1,6 +1,7 @@
 // Takes a rhythm through the division and the search, and reaches a verdict.
 part proofs/solver
 
+import system { FsError }
 import ./canon { has_no_canon, is_canon, rotating_keeps_a_canon }
 import ./clashes { Clashes }
 import ./entries { Catalog, hit, is_rotation }
@@ -15,10 +16,12 @@ pub port Timer {
   is_up() -> Bool
 }
 
+pub data OutputLost { reason: FsError }
+
 // Receives results as they're found, since a rhythm can have millions of canons.
 pub port Findings {
-  factors(dividing: [Int], others: [Int])
-  canon(number: Int, entries: [u8])
+  factors(dividing: [Int], others: [Int]) fails OutputLost
+  canon(number: Int, entries: [u8]) fails OutputLost
 }
 
 pub type CanonLimit = Int where it >= 1
@@ -31,6 +34,8 @@ pub type Verdict =
   | out_of_time(count: Int)
 
 pub fn solve(rhythm: Rhythm, max_canons: CanonLimit?) -> Verdict {
+  claim fails == (Findings.factors failed OutputLost or Findings.canon failed OutputLost)
+
   // Each beat is struck by exactly one voice, and no canon is a rotation of an earlier one.
   claim before Findings.canon(_, shown) { is_canon(rhythm, shown) }
   claim before Findings.canon(_, shown) {
@@ -42,16 +47,16 @@ pub fn solve(rhythm: Rhythm, max_canons: CanonLimit?) -> Verdict {
     lists_pieces(rhythm, true, shown_dividing) and lists_pieces(rhythm, false, shown_others)
   }
 
-  claim if result is not :out_of_time(_) { Findings.factors.calls.size == 1 }
+  claim if succeeds and result is not :out_of_time(_) { Findings.factors.calls.size == 1 }
 
   // Once the time has run out, there's no other verdict.
-  claim (result is :out_of_time(_)) == (Timer.is_up() returned true)
+  claim (succeeds and result is :out_of_time(_)) == (Timer.is_up() returned true)
 
   // A rhythm that's declared impossible has no canon.
-  claim if result is :obstructed(_) | :nothing_fits { has_no_canon(rhythm) }
+  claim if succeeds and result is :obstructed(_) | :nothing_fits { has_no_canon(rhythm) }
 
   // A search that finishes has missed nothing.
-  claim if result is :all_listed(_) {
+  claim if succeeds and result is :all_listed(_) {
     every target: List<u8> {
       if is_canon(rhythm, target) {
         any Findings.canon(_, shown) returned _ { is_rotation(target, shown) }
@@ -59,8 +64,8 @@ pub fn solve(rhythm: Rhythm, max_canons: CanonLimit?) -> Verdict {
     }
   }
 
-  claim if result is :all_listed(total) { total > 0 }
-  claim if result is :all_listed(total) | :enough(total) | :out_of_time(total) {
+  claim if succeeds and result is :all_listed(total) { total > 0 }
+  claim if succeeds and result is :all_listed(total) | :enough(total) | :out_of_time(total) {
     total == Findings.canon.calls.size
   }
 
@@ -70,8 +75,8 @@ pub fn solve(rhythm: Rhythm, max_canons: CanonLimit?) -> Verdict {
   }
 
   // The limit only ends the list if there's a canon that hasn't been listed in any rotation.
-  claim if result is :enough(total) { max_canons == total }
-  claim if result is :enough(_) {
+  claim if succeeds and result is :enough(total) { max_canons == total }
+  claim if succeeds and result is :enough(_) {
     any another: List<u8> {
       is_canon(rhythm, another)
         and every Findings.canon(_, shown) returned _ { not is_rotation(shown, another) }
