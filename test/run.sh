@@ -77,3 +77,8 @@ expect_text err 'output was lost'
 
 expect_exit 101 to_full_disk --cycle 12 0 1 3
 expect_text err 'output was lost'
+
+# A search that's interrupted has already shown the rhythm and its factors.
+expect_exit 124 timeout 2 "$PROGRAM" --cycle 1000000 0 1
+expect_text out 'Polynomial:  1 + x'
+expect_text out 'that divide it:  Φ2'
