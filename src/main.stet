@@ -99,6 +99,11 @@ fn main() -> u8 {
   claim (result == 101) == (Stdout.flush() returned :failed(_))
   claim before Timer.is_up() { not (Stdout.flush() returned :failed(_)) }
 
+  // Nothing that's been printed is held back while the work goes on.
+  claim before Timer.is_up() {
+    after Console.print(_) returned _ { Stdout.flush called }
+  }
+
   options = cli.read<Options>("interlock") catch e { return cli.report(e) }
   rhythm = Rhythm(options.cycle, options.beats) catch mistake {
     return cli.report(cli.invalid("interlock", "{mistake}"))
