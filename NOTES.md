@@ -24,7 +24,8 @@
 - A rhythm that doesn't strike beat 0 keeps its opening rest, and an entry is where that rest begins.
 - A canon is shown in the rotation whose entries come earliest, so one voice always enters on beat 0.
 - A mirror image counts as another canon, unless it's also a rotation.
-- Canons are printed as they're found, in an order that's the same on every run.
+- The factors and the canons are printed as they're found, even into a pipe or a file. Canons come
+  in an order that's the same on every run.
 - A rhythm that strikes every beat is a canon of one voice.
 - The time limit includes the time that printing takes, but a grid is never cut short.
 - The clock is read between steps, and a step takes time by the length of the cycle. So a cycle of a

@@ -68,6 +68,7 @@ Of the command, in src/main.stet and src/report.stet:
 - The rhythm that's solved is the one that was read from the command line.
 - The verdict begins "No canon is possible" just when `solve` declares that. Unless output was lost,
   the exit code is 1 just then, and 3 just when time ran out.
+- All that has been printed is flushed before the next step of the division or the search.
 - Once a flush says that output was lost, the search stops, and just then the exit code is 101.
 - Below its title and ruler, a grid has one row for each entry, in order, and nothing else. Each is
   labeled with its entry, starts in the same column, and marks just the beats that its voice strikes.

@@ -26,6 +26,7 @@ Deadline is Timer {
   fn is_up(self) -> Bool { Clock.monotonic() - @started >= @limit }
 }
 
+// The next result may be a long way off, and a reader shouldn't have to wait for it.
 fn flush() {
   if Stdout.flush() is :failed(reason) { fail OutputLost { reason } }
 }
@@ -35,6 +36,7 @@ type Printer { rhythm: Rhythm }
 Printer is Findings {
   fn factors(self, dividing: [Int], others: [Int]) {
     Console.print(report.factors(@rhythm, dividing, others))
+    flush()
   }
 
   fn canon(self, number: Int, entries: [u8]) {
@@ -42,9 +44,6 @@ Printer is Findings {
 
     Console.print("")
     report.print_grid(@rhythm, number, entries)
-
-    // The next canon may be a long way off, and a program that reads this one shouldn't wait for
-    // it.
     flush()
   }
 }
@@ -59,6 +58,8 @@ fn exit_code(verdict: Verdict) -> u8 {
 
 fn solve_and_print(rhythm: Rhythm, options: Options) -> Verdict {
   Console.print(report.heading(rhythm))
+  flush()
+
   deadline = Deadline { started: Clock.monotonic(), limit: options.time_limit }
   verdict = with Timer = deadline, Findings = Printer { rhythm } {
     solve(rhythm, options.max_canons)
