@@ -82,3 +82,12 @@ expect_text err 'output was lost'
 expect_exit 124 timeout 2 "$PROGRAM" --cycle 1000000 0 1
 expect_text out 'Polynomial:  1 + x'
 expect_text out 'that divide it:  Φ2'
+
+# The one canon that was asked for is listed, and a slow reader uses up the time.
+{
+  code=0
+  "$PROGRAM" --max 1 --time-limit 2s --cycle 1000 0 500 || code=$?
+  echo "exit code $code"
+} | { sleep 4; tail -n 2; } > out
+expect_text out 'Stopped after 1 canon, as asked.'
+expect_text out 'exit code 0'
