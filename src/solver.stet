@@ -83,6 +83,9 @@ pub fn solve(rhythm: Rhythm, max_canons: CanonLimit?) -> Verdict {
     }
   }
 
+  // Time is never blamed for the end of a list that has all that was asked for.
+  claim if succeeds and result is :out_of_time(total) { max_canons != total }
+
   (dividing, others) = sort_pieces(rhythm) else return :out_of_time(0)
   Findings.factors(dividing, others)
   if find_obstacle(rhythm, dividing) is some(obstacle) { return :obstructed(obstacle) }
