@@ -26,6 +26,8 @@
 - A mirror image counts as another canon, unless it's also a rotation.
 - The factors and the canons are printed as they're found, even into a pipe or a file. Canons come
   in an order that's the same on every run.
+- Once `--max` is met, the search goes on until it finds one more canon, finishes or runs out of
+  time. In the last case it says that there may be more, and still exits with 0.
 - A rhythm that strikes every beat is a canon of one voice.
 - The time limit includes the time that printing takes, but a grid is never cut short.
 - The clock is read between steps, and a step takes time by the length of the cycle. So a cycle of a

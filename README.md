@@ -43,7 +43,7 @@ seconds, or as `--time-limit 2m` says.
 | 0 | Every canon was listed, or as many as `--max` asked for |
 | 1 | No canon is possible in this cycle |
 | 2 | The command line has a mistake |
-| 3 | Time ran out, so there may be canons that weren't listed |
+| 3 | Time ran out first, so there may be canons that weren't listed |
 | 101 | Output was lost, as on a full disk |
 | 102 | Memory ran out |
 
@@ -56,9 +56,10 @@ Of `solve`, in src/solver.stet:
 - No canon in the list is a rotation of another.
 - A rhythm that's declared impossible has no canon, whether that's by its number of strikes, by its
   factors or by a full search.
-- Once the timer says that time is up, the verdict is that time ran out, and never "impossible".
+- Once the timer says that time is up, the verdict is never "impossible" or "complete".
 - If the list is called complete, every canon is in it, in one of its rotations.
-- No more canons are listed than `--max` allows, and it only ends the list if there's another.
+- No more canons are listed than `--max` allows, and "There are more" means that there's another.
+  Time is never blamed once that many have been listed.
 - Each cyclotomic factor of the cycle, apart from Φ1, is in the right one of the two lists, and
   nothing else is in either. Here "divides" means the remainder test that's defined in
   src/theory/cyclotomic.stet. That it agrees with long division is only tested, and the proof of
@@ -67,7 +68,7 @@ Of `solve`, in src/solver.stet:
 Of the command, in src/main.stet and src/report.stet:
 - The rhythm that's solved is the one that was read from the command line.
 - The verdict begins "No canon is possible" just when `solve` declares that. Unless output was lost,
-  the exit code is 1 just then, and 3 just when time ran out.
+  the exit code is 1 just then, and 3 just when time ran out before `--max` was met.
 - All that has been printed is flushed before the next step of the division or the search.
 - Once a flush says that output was lost, the search stops, and just then the exit code is 101.
 - Below its title and ruler, a grid has one row for each entry, in order, and nothing else. Each is

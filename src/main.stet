@@ -50,7 +50,7 @@ Printer is Findings {
 
 fn exit_code(verdict: Verdict) -> u8 {
   match verdict {
-    :all_listed(_) | :enough(_) => 0
+    :all_listed(_) | :enough(_) | :enough_maybe_all(_) => 0
     :obstructed(_) | :nothing_fits => 1
     :out_of_time(_) => 3
   }

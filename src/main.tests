@@ -169,6 +169,7 @@ test "the limit is ten seconds by default" { expect time_taken("") == 10s }
 const runs_of_each_kind: List<Text> = [
   "-c 12 0 6",
   "-c 12 0 6 --max 2",
+  "-c 24 0 1 --max 1 -t 25ms",
   "-c 12 0 1 3",
   "-c 60 {List.filled_by(15, beat => "{beat} {beat + 17}").join(" ")}",
   "-c 12 0 6 -t 0s",
@@ -204,5 +205,14 @@ test "wherever the disk fills, the command stops and says so" {
     }
 
     room += 1
+  }
+}
+
+test "a list that has all that --max asks for is a success, even if time then runs out" {
+  with Env = command_line("-c 24 0 1 --max 1 -t 25ms"),
+      Clock = FakeClock { step: 1 },
+      Stdout, Console = FakeStdout.new() {
+    expect main() == 0
+    expect Stdout.out.ends_with("Stopped after 1 canon, as asked. There may be more.\n")
   }
 }

@@ -140,6 +140,8 @@ pub fn conclusion(rhythm: Rhythm, verdict: Verdict) -> Text {
     :all_listed(1) => "That's the only canon, apart from its rotations."
     :all_listed(count) => "That's all {count.with_noun("canon")}, apart from their rotations."
     :enough(count) => "Stopped after {count.with_noun("canon")}, as asked. There are more."
+    :enough_maybe_all(count) =>
+      "Stopped after {count.with_noun("canon")}, as asked. There may be more."
     :out_of_time(0) =>
       "Time ran out before a canon was found. There may be one: try a longer --time-limit."
     :out_of_time(count) =>

@@ -27,10 +27,11 @@ pub port Findings {
 pub type CanonLimit = Int where it >= 1
 
 pub type Verdict =
-  | obstructed(Obstacle)    // Division rules out any canon.
-  | nothing_fits            // The search finished, and found no canon.
-  | all_listed(count: Int)  // The search finished, and found some.
-  | enough(count: Int)      // As many were listed as were asked for, and there's another.
+  | obstructed(Obstacle)          // Division rules out any canon.
+  | nothing_fits                  // The search finished, and found no canon.
+  | all_listed(count: Int)        // The search finished, and found some.
+  | enough(count: Int)            // As many were listed as were asked for, and there's another.
+  | enough_maybe_all(count: Int)  // The same, but time ran out before another was found.
   | out_of_time(count: Int)
 
 pub fn solve(rhythm: Rhythm, max_canons: CanonLimit?) -> Verdict {
@@ -49,8 +50,9 @@ pub fn solve(rhythm: Rhythm, max_canons: CanonLimit?) -> Verdict {
 
   claim if succeeds and result is not :out_of_time(_) { Findings.factors.calls.size == 1 }
 
-  // Once the time has run out, there's no other verdict.
-  claim (succeeds and result is :out_of_time(_)) == (Timer.is_up() returned true)
+  // Once the time has run out, the verdict leaves it open whether there are more canons.
+  claim (succeeds and result is :out_of_time(_) | :enough_maybe_all(_))
+    == (Timer.is_up() returned true)
 
   // A rhythm that's declared impossible has no canon.
   claim if succeeds and result is :obstructed(_) | :nothing_fits { has_no_canon(rhythm) }
@@ -65,7 +67,11 @@ pub fn solve(rhythm: Rhythm, max_canons: CanonLimit?) -> Verdict {
   }
 
   claim if succeeds and result is :all_listed(total) { total > 0 }
-  claim if succeeds and result is :all_listed(total) | :enough(total) | :out_of_time(total) {
+  claim if succeeds
+      and result is :all_listed(total)
+        | :enough(total)
+        | :enough_maybe_all(total)
+        | :out_of_time(total) {
     total == Findings.canon.calls.size
   }
 
@@ -74,8 +80,8 @@ pub fn solve(rhythm: Rhythm, max_canons: CanonLimit?) -> Verdict {
     number == Findings.canon.calls.size + 1 and if max_canons is some(most) { number <= most }
   }
 
-  // The limit only ends the list if there's a canon that hasn't been listed in any rotation.
-  claim if succeeds and result is :enough(total) { max_canons == total }
+  // The limit only ends a full list, and "another" is a canon that's not listed in any rotation.
+  claim if succeeds and result is :enough(total) | :enough_maybe_all(total) { max_canons == total }
   claim if succeeds and result is :enough(_) {
     any another: List<u8> {
       is_canon(rhythm, another)
@@ -159,5 +165,5 @@ fn list_canons(rhythm: Rhythm, max_canons: CanonLimit?) -> Verdict {
     }
   }
 
-  :out_of_time(count)
+  if max_canons == count { :enough_maybe_all(count) } else { :out_of_time(count) }
 }

@@ -89,5 +89,5 @@ expect_text out 'that divide it:  Φ2'
   "$PROGRAM" --max 1 --time-limit 2s --cycle 1000 0 500 || code=$?
   echo "exit code $code"
 } | { sleep 4; tail -n 2; } > out
-expect_text out 'Stopped after 1 canon, as asked.'
+expect_text out 'Stopped after 1 canon, as asked. There may be more.'
 expect_text out 'exit code 0'
