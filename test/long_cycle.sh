@@ -17,4 +17,10 @@ expect_prompt_stop() {
   fi
 }
 
-expect_prompt_stop --cycle 1000000000 0 1
+# Few strikes or many, side by side or spread around the cycle. Each of these has a canon.
+cycle=1000000000
+for strikes in 1 2 100 10000; do
+  for spacing in 1 $((cycle / strikes)); do
+    expect_prompt_stop --cycle $cycle $(seq 0 $spacing $((spacing * strikes - 1)))
+  done
+done
