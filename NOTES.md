@@ -30,7 +30,5 @@
   time. In the last case it says that there may be more, and still exits with 0.
 - A rhythm that strikes every beat is a canon of one voice.
 - The time limit includes the time that printing takes, but a grid is never cut short.
-- The clock is read between steps, and a step takes time by the length of the cycle. So a cycle of a
-  hundred million beats can overrun the limit by up to about a second.
 - A cycle can have up to 2^48 beats. If it's too long to search in the machine's memory, the command
   says that memory ran out and exits with 102, with no verdict.

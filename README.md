@@ -85,7 +85,8 @@ T2 are Coven and Meyerowitz's two conditions.
   that it should. The second is compared with brute force for every rhythm in cycles of up to 14
   beats, and for six strikes in 24.
 - That a search stops at its time limit, which is ten seconds by default. That's tested exactly on a
-  fake clock, and to within three seconds on the real one, with up to 50,000 strikes.
+  fake clock, and to within three seconds on the real one, with up to 50,000 strikes or a billion
+  beats.
 - That what `solve` finds is what's printed. The printed factors and entries are compared with a
   plain model's, for every rhythm in cycles of up to 8 beats, and for some in cycles of up to 105.
 - That a full disk is noticed, whichever line it fills at.

@@ -20,7 +20,8 @@ pub spec fn Choice.blocks(self, rhythm: Rhythm, entry: Int) -> Bool {
   if @enters { collide(rhythm, @entry, entry) } else { @entry == entry }
 }
 
-// How many counts `catch_up` may change in one call, unless a single voice has more strikes.
+// How many counts `catch_up` may change or read in one call, unless a single voice has more
+// strikes.
 const batch_size = 1 << 16
 
 // An entry that has become blocked, with a change of 1, or open again, with -1.
@@ -38,11 +39,20 @@ pub type Board {
   ways_lost: List<Int>,
   // What `ways_lost` has yet to count.
   pending: List<Update> = [],
+  // How many beats have been scanned since the last choice, and the hardest gap among them.
+  scanned: Int = 0,
+  hardest: Int? = none,
 }
   claim @strikes.size == @rhythm.cycle
     and @blockers.size == @rhythm.cycle
     and @ways_lost.size == @rhythm.cycle
   claim lists_clashes(@rhythm, @clashes)
+  claim 0 <= @scanned <= @rhythm.cycle
+  claim if @hardest is some(gap) {
+    0 <= gap < @rhythm.cycle and @strikes[gap] == 0
+  } else {
+    every beat in 0..@scanned { @strikes[beat] != 0 }
+  }
 
 pub fn Board.new(clashes: Clashes) -> Board {
   require clashes.is_complete()
@@ -61,14 +71,21 @@ pub fn Board.new(clashes: Clashes) -> Board {
   }
 }
 
-// Does some of the counting that `tally` put off, and says whether that's all done. One choice can
+pub fn Board.is_caught_up(self) -> Bool { @scanned == @rhythm.cycle }
+
+// Does some of the work that `tally` put off, and says whether that's all done. One choice can
 // block every entry, and to count all that at once would take time by the cycle times the strikes.
 pub fn Board.catch_up(edit self) -> Bool {
   claim identical(@rhythm, old @rhythm) and @strikes == old @strikes and @blockers == old @blockers
+  claim if result { @is_caught_up() }
 
   var changed = 0
   while changed < batch_size {
-    update = @pending.pop() else return true
+    update = @pending.pop() else {
+      @scan_for_gaps()
+      return @is_caught_up()
+    }
+
     add_voice(edit @ways_lost, @rhythm, update.entry, update.change)
     changed += @rhythm.beats.size
   }
@@ -76,23 +93,31 @@ pub fn Board.catch_up(edit self) -> Bool {
   false
 }
 
+fn Board.scan_for_gaps(edit self) {
+  end = min(@scanned + batch_size, @rhythm.cycle)
+  var hardest = @hardest
+  var most_lost = if hardest is some(gap) { @ways_lost[gap] } else { 0 }
+  for beat in @scanned..end {
+    if @strikes[beat] == 0 and (hardest is none or @ways_lost[beat] > most_lost) {
+      hardest = beat
+      most_lost = @ways_lost[beat]
+    }
+  }
+
+  @hardest = hardest
+  @scanned = end
+}
+
 // Returns none if every beat is struck.
 pub fn Board.hardest_gap(self) -> Int? {
+  require @is_caught_up()
   claim if result is some(gap) {
     0 <= gap < @rhythm.cycle and @strikes[gap] == 0
   } else {
     every beat in 0..@rhythm.cycle { @strikes[beat] != 0 }
   }
 
-  var hardest: Int? = none, most_lost = 0
-  for beat, lost in @ways_lost {
-    if @strikes[beat] == 0 and (hardest is none or lost > most_lost) {
-      hardest = beat
-      most_lost = lost
-    }
-  }
-
-  hardest
+  @hardest
 }
 
 // Returns an entry from which a new voice could fill the gap.
@@ -127,6 +152,8 @@ pub fn Board.tally(edit self, choice: Choice, change: Int) {
       == (old @blockers)[entry] + if choice.blocks(@rhythm, entry) { change } else { 0 }
   }
 
+  @scanned = 0
+  @hardest = none
   if not choice.enters { return @block(choice.entry, change) }
 
   add_voice(edit @strikes, @rhythm, choice.entry, change)

@@ -15,3 +15,16 @@ test "a choice that blocks many entries is counted in batches, and none is lost"
     board.expect_caught_up()
   }
 }
+
+test "a long cycle is scanned in batches, and the first of the hardest gaps is found" {
+  cycle = 3 * batch_size + 1
+  var board = Board(all_clashes(Rhythm(cycle, [0, 1, 3])))
+  for entry in [cycle - 3, 2 * batch_size - 2, batch_size - 3, 10, 2 * batch_size + 3] {
+    board.tally(Choice { entry, enters: true }, 1)
+    expect not board.catch_up()
+    while not board.catch_up() {}
+
+    gaps = List.filled_by(cycle, beat => beat).filter(beat => board.strikes[beat] == 0)
+    expect board.hardest_gap() == gaps.min_by(gap => (-board.ways_lost[gap], gap))
+  }
+}
