@@ -66,9 +66,11 @@ Of `solve`, in src/solver.stet:
   "impossible" doesn't rest on that.
 
 Of the command, in src/main.stet and src/report.stet:
-- The rhythm that's solved is the one that was read from the command line.
-- The verdict begins "No canon is possible" just when `solve` declares that. Unless output was lost,
-  the exit code is 1 just then, and 3 just when time ran out before `--max` was met.
+- The rhythm that's solved is the one that was read from the command line, and every grid is a
+  canon of that rhythm.
+- The verdict is printed last, and begins "No canon is possible" just when `solve` declares that.
+  Unless output was lost, the exit code is 1 just then, and 3 just when time ran out before `--max`
+  was met.
 - All that has been printed is flushed before the next step of the division or the search.
 - Once a flush says that output was lost, the search stops, and just then the exit code is 101.
 - Below its title and ruler, a grid has one row for each entry, in order, and nothing else. Each is
@@ -89,6 +91,7 @@ T2 are Coven and Meyerowitz's two conditions.
   beats.
 - That what `solve` finds is what's printed. The printed factors and entries are compared with a
   plain model's, for every rhythm in cycles of up to 8 beats, and for some in cycles of up to 105.
+- That the numbers in an obstacle's explanation bear it out.
 - That a full disk is noticed, whichever line it fills at.
 - A grid's title and ruler, in cycles of up to 1,001 beats.
 - Reading the command line, the rest of the wording, and the other exit codes.

@@ -1,6 +1,6 @@
 import cli
 import io
-import ./canon { has_no_canon }
+import ./canon { has_no_canon, is_canon }
 import ./report
 import ./rhythm { Cycle, Rhythm }
 import ./solver { CanonLimit, Findings, OutputLost, Timer, Verdict, solve }
@@ -72,6 +72,11 @@ fn solve_and_print(rhythm: Rhythm, options: Options) -> Verdict {
 
 fn main() -> u8 {
   // Any valid rhythm is solved, just as it was given.
+  claim cli.read called
+  claim after cli.read<Options>(_, _, _, _, _) returned asked {
+    Rhythm.new(asked.cycle, asked.beats) called
+  }
+
   claim after Rhythm.new(_, _) returned _ {
     Stdout.flush() returned :failed(_) or (solve called and report.conclusion called)
   }
@@ -82,6 +87,11 @@ fn main() -> u8 {
         and given.beats == asked.beats.sorted()
         and most == asked.max_canons
     }
+  }
+
+  // Every grid is a canon of that rhythm.
+  claim before report.print_grid(drawn, _, entries) {
+    Rhythm.new(_, _) returned drawn and is_canon(drawn, entries)
   }
 
   // The exit code and the last words follow the verdict.
@@ -95,6 +105,9 @@ fn main() -> u8 {
   }
 
   claim before report.conclusion(shown, said) { solve(shown, _) returned said }
+  claim after report.conclusion(_, _) returned words {
+    last Console.print(line) returned _ and line == "\n{words}"
+  }
 
   // Lost output is never passed off as a verdict, and the search doesn't go on after it.
   claim (result == 101) == (Stdout.flush() returned :failed(_))

@@ -61,3 +61,21 @@ test "in a long cycle, a rhythm that has a canon has no obstacle" {
     }
   }
 }
+
+// The reason that's printed says that these pieces of x^n - 1 are left to the entries, and that
+// the product of their values at x = 1 doesn't divide the number of voices.
+test "a wrong voice count is explained by numbers that the model confirms" {
+  cycle = each(8, 12, 16, 18, 36)
+  for pattern in 1..(1 << min(cycle, 10)) {
+    beats = model.beats_of(pattern)
+    some(:wrong_voice_count(lacking, multiple)) = obstacle_of(cycle, beats) else continue
+    var product = 1
+    for order in lacking {
+      expect cycle % order == 0 and not model.has_factor(cycle, beats, order)
+      product *= model.cyclotomic(order).sum()
+    }
+
+    expect Set.of(lacking).size == lacking.size and multiple == product
+    expect cycle % beats.size == 0 and cycle / beats.size % multiple != 0
+  }
+}
