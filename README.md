@@ -58,8 +58,8 @@ Of `solve`, in src/solver.stet:
   factors or by a full search.
 - Once the timer says that time is up, the verdict is never "impossible" or "complete".
 - If the list is called complete, every canon is in it, in one of its rotations.
-- No more canons are listed than `--max` allows, and "There are more" means that there's another.
-  Time is never blamed once that many have been listed.
+- No more canons are listed than `--max` allows, and the verdict says that there are more only if
+  there are. Time is never blamed once that many have been listed.
 - Each cyclotomic factor of the cycle, apart from Φ1, is in the right one of the two lists, and
   nothing else is in either. Here "divides" means the remainder test that's defined in
   src/theory/cyclotomic.stet. That it agrees with long division is only tested, and the proof of
@@ -71,7 +71,7 @@ Of the command, in src/main.stet and src/report.stet:
 - The verdict is printed last, and begins "No canon is possible" just when `solve` declares that.
   Unless output was lost, the exit code is 1 just then, and 3 just when time ran out before `--max`
   was met.
-- All that has been printed is flushed before the next step of the division or the search.
+- All that has been printed has been flushed whenever the timer is read.
 - Once a flush says that output was lost, the search stops, and just then the exit code is 101.
 - Below its title and ruler, a grid has one row for each entry, in order, and nothing else. Each is
   labeled with its entry, starts in the same column, and marks just the beats that its voice strikes.
