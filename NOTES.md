@@ -1,17 +1,8 @@
 # Notes
 
 ## Open questions
-- Does she count beats from 0 or from 1? They count from 0 here, so that a beat is its own exponent
-  in the polynomial.
-- May a rhythm be longer than its cycle? Here a beat outside the cycle is refused, and not wrapped,
-  since it's more likely to be a slip.
-- How long may a search take? Ten seconds, unless she gives another limit.
 - Should the factors be used to build a first canon? Here they only reject, and the search can stall
   in a few hundred beats. `--cycle 256 5 37 66 98 133 165 194 226` has canons, but a minute finds none.
-- Should the time limit cut a grid short, or leave out time spent waiting for a reader? Here it does
-  neither. So a huge grid can run far past the limit, and a pause in a pager can use it up.
-- Should memory have a limit? Here it has none. Every listed canon is kept, at about 100 MB a million
-  in 64 beats, and thousands of scattered strikes in a huge cycle can take gigabytes.
 
 ## Rules that must always hold
 1. In every canon, each beat of the cycle is struck by exactly one voice.
@@ -27,6 +18,7 @@
 
 ## Other rules
 - Beats may be given in any order. A beat that's given twice is refused, and so is an empty rhythm.
+- A beat outside the cycle is refused, and not wrapped.
 - A rhythm that doesn't strike beat 0 keeps its opening rest, and an entry is where that rest begins.
 - A canon is shown in the rotation whose entries come earliest, so one voice always enters on beat 0.
 - A mirror image counts as another canon, unless it's also a rotation.
@@ -35,6 +27,5 @@
 - Once `--max` is met, the search goes on until it finds one more canon, finishes or runs out of
   time. In the last case it says that there may be more, and still exits with 0.
 - A rhythm that strikes every beat is a canon of one voice.
-- The time limit includes the time that printing takes, but a grid is never cut short.
 - A cycle can have up to 2^48 beats. If the machine refuses the memory to search it, the command
   says so and gives no verdict.

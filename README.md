@@ -38,6 +38,10 @@ canons, neither the rhythm nor the entries repeat within the cycle.
 Some rhythms have millions of canons, so `--max 5` stops after five. The search stops after ten
 seconds, or as `--time-limit 2m` says.
 
+That's time by the clock, so waiting in a pager counts, and a grid is never cut short, so a huge one
+can run far past the limit: one grid of `--cycle 100000 0 1` is 5 GB. Memory has no limit of its own,
+and a long list or a huge cycle can take gigabytes.
+
 | Exit code | Meaning |
 |-|-|
 | 0 | Every canon was listed, or as many as `--max` asked for |
