@@ -47,6 +47,74 @@ test "prints each canon as a grid" with scenarios {
   })
 }
 
+test "prints the only canon of a rhythm with scattered strikes" with scenarios {
+  expected = """
+    Rhythm:      0 1 7 26 in a cycle of 32
+    Polynomial:  1 + x + x^7 + x^26
+    Cyclotomic factors of x^32 - 1, apart from Φ1:
+      that divide it:  Φ2 Φ4
+      that don't:      Φ8 Φ16 Φ32
+
+    Canon 1: enter on 0 4 8 12 16 20 24 28
+          0         10        20        30
+          01234567890123456789012345678901
+       0  xx.....x..................x.....
+       4  ....xx.....x..................x.
+       8  ..x.....xx.....x................
+      12  ......x.....xx.....x............
+      16  ..........x.....xx.....x........
+      20  ..............x.....xx.....x....
+      24  ..................x.....xx.....x
+      28  ...x..................x.....xx..
+
+    That's the only canon, apart from its rotations.
+    """
+  with_tool(() => {
+    expect run_command("--cycle 32 0 1 7 26") == CommandResult { stdout: "{expected}\n" }
+  })
+}
+
+test "says that a canon is the only one, even if --max asks for no more" with scenarios {
+  expected = """
+    Rhythm:      0 1 5 in a cycle of 12
+    Polynomial:  1 + x + x^5
+    Cyclotomic factors of x^12 - 1, apart from Φ1:
+      that divide it:  Φ3
+      that don't:      Φ2 Φ4 Φ6 Φ12
+
+    Canon 1: enter on 0 3 6 9
+          0         10
+          012345678901
+       0  xx...x......
+       3  ...xx...x...
+       6  ......xx...x
+       9  ..x......xx.
+
+    That's the only canon, apart from its rotations.
+    """
+  with_tool(() => {
+    expect run_command("--cycle 12 --max 1 0 1 5") == CommandResult { stdout: "{expected}\n" }
+  })
+}
+
+test "rejects a rhythm in sixteen bars by its factors" with scenarios {
+  expected = """
+    Rhythm:      0 7 26 34 128 135 154 162 in a cycle of 256
+    Polynomial:  1 + x^7 + x^26 + x^34 + x^128 + x^135 + x^154 + x^162
+    Cyclotomic factors of x^256 - 1, apart from Φ1:
+      that divide it:  Φ256
+      that don't:      Φ2 Φ4 Φ8 Φ16 Φ32 Φ64 Φ128
+
+    No canon is possible in a cycle of 256.
+    The rhythm's polynomial isn't divisible by Φ2 or Φ4 or Φ8 or Φ16 or Φ32 or Φ64 or Φ128, so the entries' has to be.
+    That takes a multiple of 128 voices, but the cycle has room for exactly 32.
+    """
+  with_tool(() => {
+    expect run_command("--cycle 256 0 7 26 34 128 135 154 162")
+      == CommandResult { exit_code: 1, stdout: "{expected}\n" }
+  })
+}
+
 // Compares the printed factors, the printed entries and the exit code with the model's.
 fn expect_as_modeled(cycle: Int, beats: [Int]) {
   run = run_command("-c {cycle} {spaced(beats)}")
@@ -214,5 +282,32 @@ test "a list that has all that --max asks for is a success, even if time then ru
       Stdout, Console = FakeStdout.new() {
     expect main() == 0
     expect Stdout.out.ends_with("Stopped after 1 canon, as asked. There may be more.\n")
+  }
+}
+
+// Each of these has a great many canons, and a great many dead ends that show only late.
+const scattered_rhythms: List<(Int, List<Int>, Int)> = [
+  (256, [0, 7, 26, 33, 128, 135, 154, 161], 1),
+  (256, [0, 7, 26, 33, 128, 135, 154, 161], 5),
+  (256, [5, 37, 66, 98, 133, 165, 194, 226], 5),
+  (512, [0, 23, 96, 119, 256, 279, 352, 375], 5),
+  (1024, [0, 107, 256, 299, 555, 576, 832, 875], 1),
+]
+
+test "eight scattered strikes get as many canons as were asked for, within a second" {
+  (cycle, beats, most) = each(scattered_rhythms)
+  with Env = command_line("--cycle {cycle} --max {most} --time-limit 1s {spaced(beats)}"),
+      Clock = FakeClock { step: 1 },
+      Stdout, Console = FakeStdout.new() {
+    expect main() == 0
+    output = Stdout.out.utf8_lossy()
+    expect output.ends_with("as asked. There are more.\n")
+
+    listed = text_after("enter on ", output)
+    expect listed.size == most and Set.of(listed).size == most
+    for line in listed {
+      starts = line.words().map(word => word.to_int() else panic("an entry is a number"))
+      expect model.is_canon(cycle, beats, starts) and starts == model.first_rotation(cycle, starts)
+    }
   }
 }

@@ -17,6 +17,12 @@ fn completions(cycle: Int, beats: [Int], entries: [Int]) -> List<List<Int>> {
   beats.flat_map(beat => completions(cycle, beats, entries + [(gap - beat).floor_mod(cycle)]))
 }
 
+// Says whether voices with these entries strike each beat exactly once.
+pub fn is_canon(cycle: Int, beats: [Int], entries: [Int]) -> Bool {
+  struck = entries.flat_map(entry => beats.map(beat => (entry + beat) % cycle))
+  struck.sorted() == List.filled_by(cycle, beat => beat)
+}
+
 // Returns whichever rotation of the entries sorts first.
 pub fn first_rotation(cycle: Int, entries: [Int]) -> List<Int> {
   var first = entries.sorted()
