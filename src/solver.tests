@@ -1,3 +1,5 @@
+import random
+import ./drawn
 import ./entries { entry_beats }
 import ./model
 
@@ -93,4 +95,35 @@ test "running out of time at any moment gives no other verdict" {
   expect verdict_after_timeouts(Rhythm(12, [0, 1, 3])) is :obstructed(_)
   expect verdict_after_timeouts(Rhythm(60, left_to_the_search)) == :nothing_fits
   expect model.canons(60, left_to_the_search) == []
+}
+
+// This many looks at the timer leave half a millisecond for the work between each and the next.
+// test/first_canon.sh tries the real clock.
+const looks_in_a_second = 2000
+
+fn expect_prompt_canon(cycle: Int, beats: [Int]) {
+  (_, listed) = run(Rhythm(cycle, beats), max_canons: 1, looks: looks_in_a_second)
+  expect listed.size == 1 and model.is_canon(cycle, beats, listed[0])
+}
+
+test "in every cycle of up to 1,024 beats, a rhythm that has a canon gets one promptly" {
+  cycle = each(1..=1024)
+  var rng = random.new(cycle)
+  expect_prompt_canon(cycle, drawn.rhythm_with_a_canon(edit rng, cycle))
+}
+
+test "and so do many more, in the cycles that have the most factors" (seed: Int) {
+  var rng = random.new(seed)
+  for cycle in [256, 360, 512, 729, 840, 900, 1024] {
+    expect_prompt_canon(cycle, drawn.rhythm_with_a_canon(edit rng, cycle))
+  }
+}
+
+// This is Szabó's construction, which can't be grown from a shorter cycle as the drawn ones are. It
+// takes every 30th beat, and moves two of them by 225, three by 100 and five by 36.
+test "and so does one that no shorter canon leads to" {
+  expect_prompt_canon(900, [
+    60, 66, 90, 120, 150, 225, 240, 246, 270, 280, 300, 330, 360, 420, 426, 510, 540, 580, 600, 606,
+    630, 660, 675, 690, 720, 786, 810, 840, 870, 880,
+  ])
 }
