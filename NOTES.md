@@ -1,12 +1,11 @@
 # Notes
 
 ## Open questions
-- Should the factors be used to build a first canon? Here they only reject, and the search can stall
-  in a few hundred beats. `--cycle 256 5 37 66 98 133 165 194 226` has canons, but a minute finds none.
+None.
 
 ## Rules that must always hold
 1. In every canon, each beat of the cycle is struck by exactly one voice.
-2. Canons that are merely rotations of each other are listed once.
+2. Canons that are merely rotations of each other are listed once, however they were found.
 3. A search that runs out of time never declares my rhythm impossible.
 4. If I'm told that my rhythm is impossible, it has no canon.
 5. If I'm told that the list is complete, no canon is missing from it.
@@ -15,6 +14,8 @@
 8. If `--max` tells me that there are more canons, there are.
 9. A search that can't finish stops at my time limit, or soon after it.
 10. If my output is lost, I'm told so, and the search stops.
+11. In a cycle of up to 1,024 beats, if my rhythm has a canon, I'm shown one within a second, unless
+    I set a shorter time limit.
 
 ## Other rules
 - Beats may be given in any order. A beat that's given twice is refused, and so is an empty rhythm.

@@ -35,6 +35,10 @@ Each row is a voice, labeled with its entry, and wraps around the end of the cyc
 For something richer, `--cycle 72 0 8 16 18 26 34` has 36 canons. In six of them, known as Vuza
 canons, neither the rhythm nor the entries repeat within the cycle.
 
+In a cycle of up to 1,024 beats, a rhythm that has a canon gets its first within a second, since the
+search starts with entries that it works out from the factors. There's no such promise for later
+canons, or for a first one in a longer cycle.
+
 Some rhythms have millions of canons, so `--max 5` stops after five. The search stops after ten
 seconds, or as `--time-limit 2m` says.
 
@@ -90,6 +94,10 @@ T2 are Coven and Meyerowitz's two conditions.
 - That the search finishes if it's given the time, and that division catches the impossible rhythms
   that it should. The second is compared with brute force for every rhythm in cycles of up to 14
   beats, and for six strikes in 24.
+- That a first canon comes within a second, in up to 1,024 beats. That's tested by counting steps, on
+  drawn rhythms in every such cycle, and on the real clock, with 1 to 1,024 strikes. That the entries
+  from the factors are a canon whenever there is one rests on published theorems, which
+  src/guide.stet names. They aren't proved here, and no verdict depends on them.
 - That a search stops at its time limit, which is ten seconds by default. That's tested exactly on a
   fake clock, and to within three seconds on the real one, with up to 50,000 strikes or a billion
   beats.

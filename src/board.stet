@@ -2,6 +2,7 @@
 part proofs/board
 
 import ./clashes { Clashes, is_clash, lists_clashes }
+import ./guide { Guide }
 import ./rhythm { Rhythm, beat_after, distance, steps_between }
 
 // A decision that a voice enters on a beat, or that none does.
@@ -120,8 +121,8 @@ pub fn Board.hardest_gap(self) -> Int? {
   @hardest
 }
 
-// Returns an entry from which a new voice could fill the gap.
-pub fn Board.open_entry(self, gap: Int) -> Int? {
+// Returns an entry from which a new voice could fill the gap, and the guide's if that's open.
+pub fn Board.open_entry(self, gap: Int, guide: Guide) -> Int? {
   require 0 <= gap < @rhythm.cycle
   claim if result is some(open) {
     0 <= open < @rhythm.cycle and @blockers[open] == 0
@@ -131,12 +132,15 @@ pub fn Board.open_entry(self, gap: Int) -> Int? {
     }
   }
 
+  var first_open: Int? = none
   for beat in @rhythm.beats {
     entry = distance(beat, gap, @rhythm.cycle)
-    if @blockers[entry] == 0 { return entry }
+    if @blockers[entry] != 0 { continue }
+    if guide.has(entry) { return entry }
+    if first_open is none { first_open = entry }
   }
 
-  none
+  first_open
 }
 
 // Counts a choice in, with a change of 1, or out again, with -1.

@@ -1,9 +1,23 @@
 // What the tests of several modules share.
 import ./clashes { Clashes }
+import ./guide { Guide }
+import ./polynomial { Polynomial }
+import ./primes { divisors }
 import ./rhythm { Rhythm }
+import ./search { Search }
 
 pub fn all_clashes(rhythm: Rhythm) -> Clashes {
   var clashes = Clashes(rhythm)
   while not clashes.is_complete() { clashes.step() }
   clashes
+}
+
+pub fn factors_of(cycle: Int, beats: [Int]) -> List<Int> {
+  polynomial = Polynomial(beats)
+  divisors(cycle).filter(order => polynomial.has_cyclotomic_factor(order))
+}
+
+pub fn new_search(cycle: Int, beats: [Int]) -> Search {
+  rhythm = Rhythm(cycle, beats)
+  Search(all_clashes(rhythm), Guide(rhythm, factors_of(cycle, beats)))
 }

@@ -1,14 +1,10 @@
 import random
 import ./entries { entry_beats }
-import ./helpers { all_clashes }
+import ./helpers { factors_of, new_search }
 import ./model
-import ./polynomial { Polynomial }
-import ./search { Search }
 
 fn obstacle_of(cycle: Int, beats: [Int]) -> Obstacle? {
-  polynomial = Polynomial(beats)
-  factors = primes.divisors(cycle).filter(order => polynomial.has_cyclotomic_factor(order))
-  find_obstacle(Rhythm(cycle, beats), factors)
+  find_obstacle(Rhythm(cycle, beats), factors_of(cycle, beats))
 }
 
 expect obstacle_of(8, [0, 3, 6]) == :uneven
@@ -37,7 +33,7 @@ test "the same holds for every rhythm of six strikes in 24 beats" {
 
 // Returns the entries of the canon that the search finds after skipping so many, or else its last.
 fn some_canon(cycle: Int, beats: [Int], skipped: Int) -> List<Int> {
-  var search = Search(all_clashes(Rhythm(cycle, beats))), found = List<List<u8>>()
+  var search = new_search(cycle, beats), found = List<List<u8>>()
   while found.size <= skipped {
     match search.step() {
       :searching => {}

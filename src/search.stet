@@ -1,19 +1,22 @@
 // A backtracking search for every canon that has a voice entering on beat 0.
 //
 // It fills the gap that has the fewest ways left to fill it, so that forced entries and dead ends
-// show at once. It goes a step at a time, and leaves it to its caller to watch the clock.
+// show at once. But a wrong entry can still show only after millions of steps, so it tries the
+// guide's entries first. It goes a step at a time, and leaves it to its caller to watch the clock.
 part proofs/search
 
 import ./board { Board, Choice, collide }
 import ./canon { is_canon, is_struck, plays }
 import ./clashes { Clashes }
 import ./entries { hit, rest }
+import ./guide { Guide }
 import ./rhythm { Rhythm }
 
 pub type Step = searching | found(List<u8>) | finished
 
 pub type Search {
   board: Board,
+  guide: Guide,
   choices: List<Choice>,  // This is empty once the search has finished.
 }
   claim every choice in @choices { 0 <= choice.entry < @board.rhythm.cycle }
@@ -57,14 +60,14 @@ pub spec fn Search.is_ahead(self, target: [u8]) -> Bool {
   @choices.size > 0 and (follows(target, @choices) or is_postponed(target, @choices))
 }
 
-pub fn Search.new(clashes: Clashes) -> Search {
+pub fn Search.new(clashes: Clashes, guide: Guide) -> Search {
   require clashes.is_complete()
   claim identical(result.rhythm(), clashes.rhythm)
   claim every target: List<u8> {
     if target.get(0) == hit { result.is_ahead(target) }
   }
 
-  var search = Search { board: Board(clashes), choices: [] }
+  var search = Search { board: Board(clashes), guide, choices: [] }
   search.choose(Choice { entry: 0, enters: true })
   search
 }
@@ -96,7 +99,7 @@ pub fn Search.step(edit self) -> Step {
     return :found(canon)
   }
 
-  if @board.open_entry(gap) is some(entry) {
+  if @board.open_entry(gap, @guide) is some(entry) {
     @choose(Choice { entry, enters: true })
   } else {
     prove every target: List<u8> {

@@ -1,9 +1,9 @@
 import ./entries { Catalog, entry_beats }
-import ./helpers { all_clashes }
+import ./helpers { new_search }
 import ./model
 
 fn all_canons(cycle: Int, beats: [Int]) -> List<List<Int>> {
-  var search = Search(all_clashes(Rhythm(cycle, beats)))
+  var search = new_search(cycle, beats)
   var catalog = Catalog()
   var found = List<List<Int>>()
   loop {

@@ -5,6 +5,7 @@ import system { FsError }
 import ./canon { has_no_canon, is_canon, rotating_keeps_a_canon }
 import ./clashes { Clashes }
 import ./entries { Catalog, hit, is_rotation }
+import ./guide { Guide }
 import ./obstacles { Obstacle, find_obstacle, lists_pieces }
 import ./polynomial { Polynomial }
 import ./primes { divisors }
@@ -95,7 +96,7 @@ pub fn solve(rhythm: Rhythm, max_canons: CanonLimit?) -> Verdict {
   (dividing, others) = sort_pieces(rhythm) else return :out_of_time(0)
   Findings.factors(dividing, others)
   if find_obstacle(rhythm, dividing) is some(obstacle) { return :obstructed(obstacle) }
-  list_canons(rhythm, max_canons)
+  list_canons(rhythm, Guide(rhythm, dividing), max_canons)
 }
 
 // Returns the orders of the pieces that divide the rhythm, and of the others, unless time runs out.
@@ -122,7 +123,7 @@ fn sort_pieces(rhythm: Rhythm) -> (List<Int>, List<Int>)? {
   (dividing, others)
 }
 
-fn list_canons(rhythm: Rhythm, max_canons: CanonLimit?) -> Verdict {
+fn list_canons(rhythm: Rhythm, guide: Guide, max_canons: CanonLimit?) -> Verdict {
   var clashes = Clashes(rhythm)
   while not clashes.is_complete() {
     invariant identical(clashes.rhythm, rhythm)
@@ -132,7 +133,7 @@ fn list_canons(rhythm: Rhythm, max_canons: CanonLimit?) -> Verdict {
     clashes.step()
   }
 
-  var search = Search(clashes), catalog = Catalog(), count = 0
+  var search = Search(clashes, guide), catalog = Catalog(), count = 0
   while not Timer.is_up() {
     invariant identical(search.rhythm(), rhythm)
     invariant not (Timer.is_up() returned true)
