@@ -73,6 +73,10 @@ Of `solve`, in src/solver.stet:
   src/theory/cyclotomic.stet. That it agrees with long division is only tested, and the proof of
   "impossible" doesn't rest on that.
 
+Of the search, in src/search.stet:
+- If the entries that it's given to try first are a canon, it tries no others and takes no voice
+  back until it has found that canon. That they are one, and how long it takes, are only tested.
+
 Of the command, in src/main.stet and src/report.stet:
 - The rhythm that's solved is the one that was read from the command line, and every grid is a
   canon of that rhythm.

@@ -132,6 +132,12 @@ pub fn Board.open_entry(self, gap: Int, guide: Guide) -> Int? {
     }
   }
 
+  claim every entry in 0..@rhythm.cycle {
+    if @rhythm.strikes(entry, gap) and @blockers[entry] == 0 and guide.has(entry) {
+      result is some(open) and guide.has(open)
+    }
+  }
+
   var first_open: Int? = none
   for beat in @rhythm.beats {
     entry = distance(beat, gap, @rhythm.cycle)

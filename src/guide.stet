@@ -8,11 +8,13 @@
 //
 // Łaba and Londner showed that in a cycle of up to 1,024 beats, among others, every rhythm that has
 // a canon meets both. No verdict rests on any of this, since a guide only sets the search's order.
+import ./entries { hit }
 import ./primes { powers_dividing, prime_factors }
 import ./rhythm { Rhythm }
 
 // A digit of a beat, such as the fours in base 2, or the nines in base 3.
-data Digit { place: Int, next_place: Int }
+data Digit { place: Place, next_place: Place }
+type Place = Int where it >= 1
 
 // It lists no entries, since a long cycle can have billions.
 pub type Guide { zero_digits: List<Digit> }
@@ -35,4 +37,9 @@ pub fn Guide.new(rhythm: Rhythm, factors: [Int]) -> Guide {
 
 pub fn Guide.has(self, entry: Int) -> Bool {
   @zero_digits.all(digit => entry % digit.next_place < digit.place)
+}
+
+// Says whether a voice enters on each of the guide's beats, and on no other.
+pub spec fn Guide.matches(self, entries: [u8]) -> Bool {
+  every entry in 0..entries.size { (entries[entry] == hit) == @has(entry) }
 }

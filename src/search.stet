@@ -60,11 +60,20 @@ pub spec fn Search.is_ahead(self, target: [u8]) -> Bool {
   @choices.size > 0 and (follows(target, @choices) or is_postponed(target, @choices))
 }
 
+// Says whether these are the guide's entries, and every choice so far agrees with them.
+pub spec fn Search.is_heading_for(self, target: [u8]) -> Bool {
+  @guide.matches(target) and @choices.size > 0 and follows(target, @choices)
+}
+
 pub fn Search.new(clashes: Clashes, guide: Guide) -> Search {
   require clashes.is_complete()
   claim identical(result.rhythm(), clashes.rhythm)
   claim every target: List<u8> {
     if target.get(0) == hit { result.is_ahead(target) }
+  }
+
+  claim every target: List<u8> {
+    if target.size > 0 and guide.matches(target) { result.is_heading_for(target) }
   }
 
   var search = Search { board: Board(clashes), guide, choices: [] }
@@ -80,6 +89,17 @@ pub fn Search.step(edit self) -> Step {
   claim every target: List<u8> {
     if is_canon(@rhythm(), target) and (old self).is_ahead(target) {
       result is not :finished and (result == :found(target) or @is_ahead(target))
+    }
+  }
+
+  // If the guide is a canon, the search takes no voice back, and tries no other, until it finds it.
+  claim identical(@guide, old @guide)
+  claim every target: List<u8> {
+    if is_canon(@rhythm(), target) and (old self).is_heading_for(target) {
+      result == :found(target)
+        or (result is :searching
+          and @is_heading_for(target)
+          and @choices.size >= (old @choices).size)
     }
   }
 
@@ -99,17 +119,16 @@ pub fn Search.step(edit self) -> Step {
     return :found(canon)
   }
 
-  if @board.open_entry(gap, @guide) is some(entry) {
-    @choose(Choice { entry, enters: true })
-  } else {
-    prove every target: List<u8> {
-      not (is_canon(@rhythm(), target) and follows(target, @choices))
-    } by {
-      dead_end_has_no_canon(@board, @choices, gap, target)
+  open = @board.open_entry(gap, @guide)
+  prove every target: List<u8> {
+    if is_canon(@rhythm(), target) and follows(target, @choices) {
+      open is some(entry) and if @guide.matches(target) { target[entry] == hit }
     }
-
-    @backtrack()
+  } by {
+    canon_has_an_open_entry(@board, @choices, gap, target)
   }
+
+  if open is some(entry) { @choose(Choice { entry, enters: true }) } else { @backtrack() }
 
   :searching
 }

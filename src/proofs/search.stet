@@ -1,4 +1,4 @@
-// What the search may conclude when the board is full, and when a gap can't be filled.
+// What the search may conclude when the board is full, and when it has a gap.
 part of search
 
 proof fn full_board_is_a_canon(board: Board, choices: [Choice], pattern: [u8]) {
@@ -29,23 +29,20 @@ proof fn no_canon_contains_another(rhythm: Rhythm, smaller: [u8], larger: [u8]) 
   }
 }
 
-// The voice that fills the gap in the target is blocked, so the target breaks one of the choices.
-proof fn dead_end_has_no_canon(board: Board, choices: [Choice], gap: Int, target: [u8]) {
+// If the voice that fills the gap in the target were blocked, the target would break a choice.
+proof fn canon_has_an_open_entry(board: Board, choices: [Choice], gap: Int, target: [u8]) {
   require every choice in choices { 0 <= choice.entry < board.rhythm.cycle }
   require is_tallied(board, choices), 0 <= gap < board.rhythm.cycle, board.strikes[gap] == 0
-  require every entry in 0..board.rhythm.cycle {
-    if board.rhythm.strikes(entry, gap) { board.blockers[entry] != 0 }
+  require is_canon(board.rhythm, target), follows(target, choices)
+  claim any entry in 0..board.rhythm.cycle {
+    plays(board.rhythm, target, entry, gap) and board.blockers[entry] == 0
   }
 
-  claim not (is_canon(board.rhythm, target) and follows(target, choices))
-
   rhythm = board.rhythm
-  if is_canon(rhythm, target) and follows(target, choices) {
-    prove every choice in choices { not choice.sounds(rhythm, gap) }
-    prove every entry in 0..rhythm.cycle {
-      if rhythm.strikes(entry, gap) { not plays(rhythm, target, entry, gap) }
-    } by {
-      prove any choice in choices { choice.blocks(rhythm, entry) }
-    }
+  prove every choice in choices { not choice.sounds(rhythm, gap) }
+  prove every entry in 0..rhythm.cycle {
+    if board.blockers[entry] != 0 { not plays(rhythm, target, entry, gap) }
+  } by {
+    prove any choice in choices { choice.blocks(rhythm, entry) }
   }
 }
