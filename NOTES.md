@@ -1,7 +1,9 @@
 # Notes
 
 ## Open questions
-None.
+- Two offers can tie on strikes and drift with no beat that differs, when one is the start of the
+  other. For `--cycle 8 0 1 2`, those are 0 1 and 0 1 2 3. Which comes first? For now it's the
+  shorter, as in a dictionary.
 
 ## Rules that must always hold
 1. In every canon, each beat of the cycle is struck by exactly one voice.
@@ -12,10 +14,16 @@ None.
 6. A grid has one row for each voice, which is my rhythm, starting at that voice's entry.
 7. Each cyclotomic factor of my cycle is listed once, and in the right list.
 8. If `--max` tells me that there are more canons, there are.
-9. A search that can't finish stops at my time limit, or soon after it.
+9. A search that can't finish stops at my time limit, or soon after it, with or without `--nearest`.
 10. If my output is lost, I'm told so, and the search stops.
 11. In a cycle of up to 1,024 beats, if my rhythm has a canon, I'm shown one within a second, unless
     I set a shorter time limit.
+12. Every rhythm that I'm offered has a canon: with the entries shown, each beat is struck exactly
+    once.
+13. No rhythm that could be offered takes fewer changes than those shown, even if time runs out. If
+    I'm told that's all, none at that distance is missing.
+14. The offers are settled within two seconds for any rhythm in up to 16 beats, and for up to eight
+    strikes in up to 32, unless I set a shorter time limit.
 
 ## Other rules
 - Beats may be given in any order. A beat that's given twice is refused, and so is an empty rhythm.
@@ -30,3 +38,11 @@ None.
 - A rhythm that strikes every beat is a canon of one voice.
 - A cycle can have up to 2^48 beats. If the machine refuses the memory to search it, the command
   says so and gives no verdict.
+- `--nearest` is refused in a cycle of more than 1,024 beats even if the rhythm has a canon, and
+  before anything is printed.
+- The verdict is shown before the search for offers starts, even in a pipe. The offers come together
+  at its end.
+- The offers are settled once every rhythm at their distance has been tried, so `--max` doesn't
+  shorten that search. If time runs out first, the last line blames time even if `--max` was met, and
+  counts the offers that are listed. They needn't be the first of the full order.
+- In a cycle of prime length, the line that says so is printed even if the time is up by then.
