@@ -29,7 +29,7 @@ pub fn entry_beats(entries: [u8]) -> List<Int> {
 
 // Returns the rotation in which the voices enter earliest, which stands for all the others. That's
 // the greatest, since a hit sorts after a rest.
-fn earliest_rotation(entries: [u8]) -> List<u8> {
+pub fn earliest_rotation(entries: [u8]) -> List<u8> {
   require entries.size > 0
   claim is_rotation(entries, result)
   claim every shift in 0..entries.size { not result.less(rotated(entries, shift)) }

@@ -5,6 +5,17 @@ import ./polynomial { Polynomial }
 import ./primes { divisors }
 import ./rhythm { Rhythm }
 import ./search { Search }
+import ./solver { Timer }
+
+// A timer that's up once it has been asked so many times.
+pub data Countdown { looks_left: Int }
+
+pub Countdown is Timer {
+  fn is_up(edit self) -> Bool {
+    @looks_left -= 1
+    @looks_left < 0
+  }
+}
 
 pub fn all_clashes(rhythm: Rhythm) -> Clashes {
   var clashes = Clashes(rhythm)

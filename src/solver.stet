@@ -4,7 +4,7 @@ part proofs/solver
 import system { FsError }
 import ./canon { has_no_canon, is_canon, rotating_keeps_a_canon }
 import ./clashes { Clashes }
-import ./entries { Catalog, hit, is_rotation }
+import ./entries { Catalog, earliest_rotation, hit, is_rotation }
 import ./guide { Guide }
 import ./obstacles { Obstacle, find_obstacle, lists_pieces }
 import ./polynomial { Polynomial }
@@ -18,6 +18,7 @@ pub port Timer {
 }
 
 pub data OutputLost { reason: FsError }
+pub data OutOfTime {}
 
 // Receives results as they're found, since a rhythm can have millions of canons.
 pub port Findings {
@@ -99,6 +100,24 @@ pub fn solve(rhythm: Rhythm, max_canons: CanonLimit?) -> Verdict {
   list_canons(rhythm, Guide(rhythm, dividing), max_canons)
 }
 
+// Returns the canon that `solve` lists first, or none if the rhythm is impossible.
+pub fn first_canon(rhythm: Rhythm) -> List<u8>? {
+  (dividing, _) = sort_pieces(rhythm) else fail OutOfTime {}
+  if find_obstacle(rhythm, dividing) is not none { return none }
+
+  clashes = find_clashes(rhythm) else fail OutOfTime {}
+  var search = Search(clashes, Guide(rhythm, dividing))
+  while not Timer.is_up() {
+    match search.step() {
+      :searching => {}
+      :finished => return none
+      :found(found) => return earliest_rotation(found)
+    }
+  }
+
+  fail OutOfTime {}
+}
+
 // Returns the orders of the pieces that divide the rhythm, and of the others, unless time runs out.
 fn sort_pieces(rhythm: Rhythm) -> (List<Int>, List<Int>)? {
   claim (result is none) == (Timer.is_up() returned true)
@@ -123,16 +142,22 @@ fn sort_pieces(rhythm: Rhythm) -> (List<Int>, List<Int>)? {
   (dividing, others)
 }
 
-fn list_canons(rhythm: Rhythm, guide: Guide, max_canons: CanonLimit?) -> Verdict {
+// Returns none if time runs out.
+fn find_clashes(rhythm: Rhythm) -> Clashes? {
   var clashes = Clashes(rhythm)
   while not clashes.is_complete() {
     invariant identical(clashes.rhythm, rhythm)
     invariant not (Timer.is_up() returned true)
 
-    if Timer.is_up() { return :out_of_time(0) }
+    if Timer.is_up() { return none }
     clashes.step()
   }
 
+  clashes
+}
+
+fn list_canons(rhythm: Rhythm, guide: Guide, max_canons: CanonLimit?) -> Verdict {
+  clashes = find_clashes(rhythm) else return :out_of_time(0)
   var search = Search(clashes, guide), catalog = Catalog(), count = 0
   while not Timer.is_up() {
     invariant identical(search.rhythm(), rhythm)

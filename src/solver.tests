@@ -1,17 +1,8 @@
 import random
 import ./drawn
 import ./entries { entry_beats }
+import ./helpers { Countdown }
 import ./model
-
-// A timer that's up once it has been asked so many times.
-type Countdown { looks_left: Int }
-
-Countdown is Timer {
-  fn is_up(edit self) -> Bool {
-    @looks_left -= 1
-    @looks_left < 0
-  }
-}
 
 type Collector { canons: List<List<Int>> = [] }
 
@@ -126,4 +117,40 @@ test "and so does one that no shorter canon leads to" {
     60, 66, 90, 120, 150, 225, 240, 246, 270, 280, 300, 330, 360, 420, 426, 510, 540, 580, 600, 606,
     630, 660, 675, 690, 720, 786, 810, 840, 870, 880,
   ])
+}
+
+fn first_entries(rhythm: Rhythm, looks: Int = Int.max_value()) -> List<Int>? {
+  with Timer = Countdown { looks_left: looks } {
+    first_canon(rhythm).map(canon => entry_beats(canon))
+  }
+}
+
+test "the first canon is the one that's listed first, for every rhythm in a short cycle" {
+  cycle = each(1..=12)
+  for pattern in 1..(1 << cycle) {
+    rhythm = Rhythm(cycle, model.beats_of(pattern))
+    expect first_entries(rhythm) == run(rhythm, max_canons: 1).1.first()
+  }
+}
+
+test "and for drawn rhythms in longer ones" (seed: Int) {
+  var rng = random.new(seed)
+  for cycle in [24, 30, 32, 72, 256] {
+    rhythm = Rhythm(cycle, drawn.rhythm_with_a_canon(edit rng, cycle))
+    expect first_entries(rhythm) == run(rhythm, max_canons: 1, looks: looks_in_a_second).1[0]
+  }
+}
+
+test "running out of time is never taken to mean that there's no first canon" {
+  (rhythm, expected) = each<(Rhythm, List<Int>?)>(
+    (Rhythm(12, [0, 1, 5]), [0, 3, 6, 9]),
+    (Rhythm(60, left_to_the_search), none),
+  )
+  for looks in 0..looks_in_a_second {
+    found = first_entries(rhythm, looks) catch OutOfTime(_) { continue }
+    expect looks > 0 and found == expected
+    return
+  }
+
+  panic("the search finishes")
 }
