@@ -74,3 +74,21 @@ pub fn has_factor(cycle: Int, beats: [Int], order: Int) -> Bool {
   coefficients = List.filled_by(cycle, beat => if beats.has(beat) { 1 } else { 0 })
   exact_quotient(coefficients, cyclotomic(order)) is not none
 }
+
+// For each beat that just one of the rhythms strikes, counts the beats to the other's closest
+// strike, either way round the cycle.
+pub fn drift(cycle: Int, first: [Int], second: [Int]) -> Int {
+  var total = 0
+  for beat in 0..cycle {
+    if first.has(beat) == second.has(beat) { continue }
+    other = if first.has(beat) { second } else { first }
+    var steps = 0
+    while not other.has((beat + steps) % cycle) and not other.has((beat - steps).floor_mod(cycle)) {
+      steps += 1
+    }
+
+    total += steps
+  }
+
+  total
+}
