@@ -92,3 +92,39 @@ pub fn drift(cycle: Int, first: [Int], second: [Int]) -> Int {
 
   total
 }
+
+// Returns each rhythm that comes of dropping a strike, adding one or moving one, as a bit pattern.
+fn one_change_from(cycle: Int, pattern: Int) -> List<Int> {
+  bits = List.filled_by(cycle, beat => 1 << beat)
+  strikes = bits.filter(bit => (pattern & bit) != 0)
+  rests = bits.filter(bit => (pattern & bit) == 0)
+  strikes.map(strike => pattern - strike)
+    + rests.map(rest => pattern + rest)
+    + strikes.flat_map(strike => rests.map(rest => pattern - strike + rest))
+}
+
+pub fn has_a_canon(cycle: Int, beats: [Int]) -> Bool {
+  not beats.is_empty() and not completions(cycle, beats, [0]).is_empty()
+}
+
+// Returns the fewest changes that lead to a useful rhythm with a canon, and all such rhythms in
+// the order that they're offered. Returns none if no changes do.
+pub fn nearest(cycle: Int, mine: [Int]) -> (Int, List<List<Int>>)? {
+  start = mine.sum(beat => 1 << beat)
+  var seen = Set.of([start]), latest: List<Int> = [start], changes = 0
+  while not latest.is_empty() {
+    changes += 1
+    var next = List<Int>()
+    for pattern in latest.flat_map(each => one_change_from(cycle, each)) {
+      if seen.add(pattern) { next.push(pattern) }
+    }
+
+    offered = next.map(beats_of)
+      .filter(beats => 1 < beats.size < cycle and has_a_canon(cycle, beats))
+      .sorted_by(beats => ((beats.size - mine.size).abs(), drift(cycle, mine, beats), beats))
+    if not offered.is_empty() { return (changes, offered) }
+    latest = next
+  }
+
+  none
+}

@@ -42,6 +42,16 @@ pub fn Rhythm.new(cycle: Cycle, struck: [Int]) -> Rhythm {
   Rhythm { cycle, beats }
 }
 
+// For beats that the program has chosen itself, which need no sorting or checking.
+pub fn Rhythm.from_rising(cycle: Cycle, beats: [Int]) -> Rhythm {
+  proved require beats.size > 0 and every beat in beats { 0 <= beat < cycle }
+  proved require every i in 0..beats.size {
+    every j in 0..i { beats[j] < beats[i] }
+  }
+
+  Rhythm { cycle, beats }
+}
+
 // Returns the beat that comes `steps` after `start`.
 pub fn beat_after(start: Int, steps: Int, cycle: Cycle) -> Int {
   require 0 <= start < cycle, 0 <= steps < cycle
