@@ -1,22 +1,27 @@
 import cli
 import io
 import ./canon { has_no_canon, is_canon }
+import ./nearest { find_nearest }
 import ./report
 import ./rhythm { Cycle, Rhythm }
 import ./solver { CanonLimit, Findings, OutputLost, Timer, Verdict, solve }
 
 // Finds the entries at which copies of a rhythm strike every beat of a cycle exactly once.
 data Options {
-  beats: List<Int>,            // the beats that the rhythm strikes, counted from 0
-  cycle: Cycle,                // how many beats the cycle has
-  max_canons: CanonLimit?,     // stop after this many canons
+  beats: List<Int>,         // the beats that the rhythm strikes, counted from 0
+  cycle: Cycle,             // how many beats the cycle has
+  max_canons: CanonLimit?,  // stop after this many canons, or nearest rhythms
+  // if no canon is possible, offer the nearest rhythms that have one, by dropping, adding or moving
+  // the fewest strikes (in cycles of up to 1,024 beats)
+  offers_nearest: Bool,
   time_limit: Duration = 10s,  // stop searching after this long, such as 500ms or 2m
-}
+} where not offers_nearest or cycle <= 1024, "--nearest needs a cycle of at most 1,024 beats"
 
 Options is cli.Cli {
   beats as "BEAT",
   cycle as "-c --cycle LENGTH",
   max_canons as "-m --max COUNT",
+  offers_nearest as "-n --nearest",
   time_limit as "-t --time-limit TIME"
 }
 
@@ -67,6 +72,14 @@ fn solve_and_print(rhythm: Rhythm, options: Options) -> Verdict {
 
   Console.print("\n{report.conclusion(rhythm, verdict)}")
   flush()
+
+  if options.offers_nearest and verdict is :obstructed(_) | :nothing_fits {
+    found = with Timer = deadline { find_nearest(rhythm, options.max_canons) }
+    Console.print("")
+    report.print_nearest(rhythm, found)
+    flush()
+  }
+
   verdict
 }
 

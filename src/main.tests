@@ -233,7 +233,7 @@ test "the search stops as soon as the clock reaches the limit" {
 
 test "the limit is ten seconds by default" { expect time_taken("") == 10s }
 
-// Between them, these reach every kind of verdict.
+// Between them, these reach every kind of verdict, and of answer to --nearest.
 const runs_of_each_kind: List<Text> = [
   "-c 12 0 6",
   "-c 12 0 6 --max 2",
@@ -242,6 +242,9 @@ const runs_of_each_kind: List<Text> = [
   "-c 60 {List.filled_by(15, beat => "{beat} {beat + 17}").join(" ")}",
   "-c 12 0 6 -t 0s",
   "-c 64 0 32 -t 50ms",
+  "-c 8 -n 0 3 6",
+  "-c 7 -n 0 2 4",
+  "-c 16 -n 0 3 6 10 -t 20ms",
 ]
 
 // Output to a disk that's full after so many lines. As with a real file, only a flush can tell.
@@ -309,5 +312,162 @@ test "eight scattered strikes get as many canons as were asked for, within a sec
       starts = line.words().map(word => word.to_int() else panic("an entry is a number"))
       expect model.is_canon(cycle, beats, starts) and starts == model.first_rotation(cycle, starts)
     }
+  }
+}
+
+// Checks that the output is what it would be without the option, a blank line and then the offers.
+fn expect_offers(option: Str, arguments: Str, offers: Str) {
+  verdict = run_command(arguments)
+  expect verdict.exit_code == 1
+  expect run_command("{option} {arguments}")
+    == CommandResult { exit_code: 1, stdout: "{verdict.stdout}\n{offers}\n" }
+}
+
+test "offers the nearest rhythms after the verdict" with scenarios {
+  with_tool(() => {
+    expect_offers(
+      "--nearest",
+      "--cycle 8 0 3 6",
+      """
+        Nearest rhythms with a canon, 1 change away:
+          x..x..x.  yours
+          xx.x..x.  0 1 3 6, enter on 0 4
+          x..x.xx.  0 3 5 6, enter on 0 4
+          x..x....  0 3, enter on 0 2 4 6
+          ...x..x.  3 6, enter on 0 2 4 6
+          x.....x.  0 6, enter on 0 1 4 5
+
+        That's all 5 rhythms at that distance.
+        """,
+    )
+    expect_offers(
+      "--nearest",
+      "--cycle 16 0 3 6 10",
+      """
+        Nearest rhythms with a canon, 1 change away:
+          x..x..x...x.....  yours
+          x..x.x....x.....  0 3 5 10, enter on 0 4 8 12
+          x..x..x..x......  0 3 6 9, enter on 0 4 8 12
+          x...x.x...x.....  0 4 6 10, enter on 0 1 8 9
+          ...x..x...x....x  3 6 10 15, enter on 0 2 8 10
+          xx.x......x.....  0 1 3 10, enter on 0 4 8 12
+          x..x.....xx.....  0 3 9 10, enter on 0 4 8 12
+          ...x..xx..x.....  3 6 7 10, enter on 0 2 8 10
+          xx.x..x.........  0 1 3 6, enter on 0 4 8 12
+          x..x.xx.........  0 3 5 6, enter on 0 4 8 12
+          x.....x...x.x...  0 6 10 12, enter on 0 1 8 9
+          x..x..x......x..  0 3 6 13, enter on 0 4 8 12
+          x..x......x..x..  0 3 10 13, enter on 0 4 8 12
+
+        That's all 12 rhythms at that distance.
+        """,
+    )
+    expect_offers(
+      "-n",
+      "--cycle 9 0 1 2 3 5",
+      """
+        Nearest rhythms with a canon, 2 changes away:
+          xxxx.x...  yours
+          .x.x.x...  1 3 5, enter on 0 3 6
+          xx...x...  0 1 5, enter on 0 3 6
+          .xxx.....  1 2 3, enter on 0 3 6
+          xxx......  0 1 2, enter on 0 3 6
+
+        That's all 4 rhythms at that distance.
+        """,
+    )
+  })
+}
+
+test "--max limits the offers, and says if it left any out" with scenarios {
+  with_tool(() => {
+    expect_offers(
+      "--nearest",
+      "--cycle 16 --max 1 0 3 6 10 12",
+      """
+        Nearest rhythms with a canon, 1 change away:
+          x..x..x...x.x...  yours
+          x.....x...x.x...  0 6 10 12, enter on 0 1 8 9
+
+        That's the only rhythm at that distance.
+        """,
+    )
+    expect_offers(
+      "--nearest",
+      "--cycle 32 --max 5 0 3 6 10 12 18 20 27",
+      """
+        Nearest rhythms with a canon, 2 changes away:
+          x..x..x...x.x.....x.x......x....  yours
+          .x.x.....xx.x.....x.x......x....  1 3 9 10 12 18 20 27, enter on 0 4 16 20
+          ...x.x....x.xx....x.x......x....  3 5 10 12 13 18 20 27, enter on 0 4 16 20
+          .x.x......x.x.....x.x....x.x....  1 3 10 12 18 20 25 27, enter on 0 4 16 20
+          ...x.x....x.x.....x.x......x.x..  3 5 10 12 18 20 27 29, enter on 0 4 16 20
+          ...x.....xx.x....xx.x......x....  3 9 10 12 17 18 20 27, enter on 0 4 16 20
+
+        Stopped after 5 rhythms, as asked. There are more.
+        """,
+    )
+    expect_ending("-c 8 -n -m 1 0 3 6", 1, "Stopped after 1 rhythm, as asked. There are more.")
+  })
+}
+
+test "has nothing to offer in a cycle of prime length" with scenarios {
+  with_tool(() => {
+    expect_offers(
+      "--nearest",
+      "--cycle 7 0 2 4",
+      """
+        In a cycle of 7, only one strike or every beat makes a canon.
+        """,
+    )
+  })
+}
+
+test "offers follow a verdict that took a full search" {
+  beats = List.filled_by(15, beat => "{beat} {beat + 17}").join(" ")
+  with Env = command_line("-c 60 -n -t 2s {beats}"),
+      Clock = FakeClock { step: 1 },
+      Stdout, Console = FakeStdout.new() {
+    expect main() == 1
+    expect Stdout.out.ends_with("""
+      a full search did: all entries collide or leave a gap.
+
+      Time ran out before a nearby rhythm was found. Try a longer --time-limit.
+
+      """)
+  }
+}
+
+test "--nearest changes nothing unless the rhythm is declared impossible" with scenarios {
+  arguments = each("--cycle 12 0 1 5", "-c 12 0 6 --max 2", "-c 7 0", "-c 8 0 3 6 -t 0s")
+  with_tool(() => {
+    expect run_command("--nearest {arguments}") == run_command(arguments)
+  })
+}
+
+test "--nearest is refused in a cycle of more than 1,024 beats" with scenarios {
+  with_tool(() => {
+    expect_refusal("--cycle 1025 --nearest 0 1", "--nearest needs a cycle of at most 1,024 beats")
+    expect_refusal("-c 1026 -n 0 1", "--nearest needs a cycle of at most 1,024 beats")
+    expect run_command("-c 1024 -n -m 1 0 1 2").exit_code == 1
+    expect run_command("--help").stdout.contains("-n, --nearest")
+  })
+}
+
+test "one time limit covers the verdict and the offers, and the exit code stays 1" {
+  (arguments, ending) = each(
+    ("-c 1024 -t 50ms 0 1 3 7 12", "Time ran out before a nearby rhythm was found. Try"),
+    ("-c 1024 -t 5s -m 1 0 1 2", "Time ran out after 1 rhythm. There may be more: try"),
+    ("-c 1024 -t 5s -m 2 0 1 2", "Time ran out after 2 rhythms. There may be more: try"),
+  )
+  with Env = command_line("-n {arguments}"),
+      Clock = FakeClock { step: 1 },
+      Stdout, Console = FakeStdout.new() {
+    before = Clock.monotonic()
+    expect main() == 1
+
+    // This leaves out the test's own two readings.
+    expect arguments.contains("-t {Clock.monotonic() - before - 2ms} ")
+    expect Stdout.out.ends_with("\n\n{ending} a longer --time-limit.\n")
   }
 }

@@ -2,7 +2,9 @@
 part proofs/report
 
 import ./entries { entry_beats, hit, rest }
+import ./nearest { Ending, Nearest }
 import ./obstacles { Obstacle }
+import ./offers { Offer }
 import ./rhythm { Rhythm, beat_after }
 import ./solver { Verdict }
 
@@ -48,6 +50,12 @@ fn voice_row(rhythm: Rhythm, entry: Int) -> List<u8> {
   row
 }
 
+fn marks(rhythm: Rhythm, entry: Int) -> Text {
+  require 0 <= entry < rhythm.cycle
+
+  voice_row(rhythm, entry).into_text() else panic("the marks are ASCII")
+}
+
 // Returns the lines that number a grid's columns: every tenth beat, and then each one's last digit.
 fn ruler(cycle: Int) -> List<Text> {
   claim result.size == if cycle > 10 { 2 } else { 1 }
@@ -79,8 +87,7 @@ fn labeled_row(rhythm: Rhythm, entry: Int, label_width: Int) -> Text {
   claim shows_voice(result, rhythm, entry)
 
   proof larger_is_no_shorter(entry, rhythm.cycle - 1)
-  row = voice_row(rhythm, entry).into_text() else panic("the marks are ASCII")
-  "{"{entry}".pad_start(label_width)}  {row}"
+  "{"{entry}".pad_start(label_width)}  {marks(rhythm, entry)}"
 }
 
 // Prints a line at a time, since a grid can be as large as the cycle squared.
@@ -146,5 +153,36 @@ pub fn conclusion(rhythm: Rhythm, verdict: Verdict) -> Text {
       "Time ran out before a canon was found. There may be one: try a longer --time-limit."
     :out_of_time(count) =>
       "Time ran out after {count.with_noun("canon")}. There may be more: try a longer --time-limit."
+  }
+}
+
+// Prints a line at a time, since there can be thousands of offers.
+pub fn print_nearest(mine: Rhythm, nearest: Nearest) {
+  match nearest {
+    :prime_cycle =>
+      Console.print("In a cycle of {mine.cycle}, only one strike or every beat makes a canon.")
+    :none_in_time =>
+      Console.print("Time ran out before a nearby rhythm was found. Try a longer --time-limit.")
+    :found(changes, offers, ending) => {
+      Console.print("Nearest rhythms with a canon, {changes.with_noun("change")} away:")
+      Console.print("  {marks(mine, 0)}  yours")
+      for offer in offers { Console.print(offer_line(offer)) }
+      Console.print("\n{last_words(offers.size, ending)}")
+    }
+  }
+}
+
+fn offer_line(offer: Offer) -> Text {
+  starts = entry_beats(offer.entries)
+  "  {marks(offer.rhythm, 0)}  {spaced(offer.rhythm.beats)}, enter on {spaced(starts)}"
+}
+
+fn last_words(count: Int, ending: Ending) -> Text {
+  rhythms = count.with_noun("rhythm")
+  match ending {
+    :all_listed if count == 1 => "That's the only rhythm at that distance."
+    :all_listed => "That's all {rhythms} at that distance."
+    :enough => "Stopped after {rhythms}, as asked. There are more."
+    :out_of_time => "Time ran out after {rhythms}. There may be more: try a longer --time-limit."
   }
 }
