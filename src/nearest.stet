@@ -5,6 +5,7 @@
 import ./offers { Offer, put_in_order }
 import ./primes { divisors }
 import ./rhythm { Rhythm }
+import ./sieve { Sieve }
 import ./solver { CanonLimit, OutOfTime, Timer, first_canon }
 
 pub type Nearest =
@@ -57,8 +58,9 @@ fn add_offers(edit offers: List<Offer>, mine: Rhythm, sizes: [Int], changes: Int
   is_mine = List.filled_by(mine.cycle, beat => mine.beats.has(beat))
   for size in sizes {
     quota = quota_for(mine, size, changes) else continue
+    sieve = Sieve(mine.cycle, size)
     var chosen = List<Int>()
-    try_each_ending(edit offers, mine, is_mine, edit chosen, 0, quota)
+    try_each_ending(edit offers, mine, is_mine, sieve, edit chosen, 0, quota)
   }
 }
 
@@ -85,22 +87,23 @@ fn try_each_ending(
   edit offers: List<Offer>,
   mine: Rhythm,
   is_mine: [Bool],
+  sieve: Sieve,
   edit chosen: List<Int>,
   beat: Int,
   quota: Quota,
 ) {
   if quota.keep == 0 and quota.fill == 0 {
-    return try_rhythm(edit offers, mine, Rhythm.from_rising(mine.cycle, chosen))
+    return try_rhythm(edit offers, mine, sieve, Rhythm.from_rising(mine.cycle, chosen))
   }
 
   if quota.after_strike(is_mine[beat]) is some(left) {
     chosen.push(beat)
-    try_each_ending(edit offers, mine, is_mine, edit chosen, beat + 1, left)
+    try_each_ending(edit offers, mine, is_mine, sieve, edit chosen, beat + 1, left)
     chosen.truncate(chosen.size - 1)
   }
 
   if quota.after_rest(is_mine[beat]) is some(left) {
-    try_each_ending(edit offers, mine, is_mine, edit chosen, beat + 1, left)
+    try_each_ending(edit offers, mine, is_mine, sieve, edit chosen, beat + 1, left)
   }
 }
 
@@ -117,6 +120,8 @@ fn Quota.after_rest(self, is_mine: Bool) -> Quota? {
   none
 }
 
-fn try_rhythm(edit offers: List<Offer>, mine: Rhythm, rhythm: Rhythm) {
+fn try_rhythm(edit offers: List<Offer>, mine: Rhythm, sieve: Sieve, rhythm: Rhythm) {
+  if Timer.is_up() { fail OutOfTime {} }
+  if sieve.rules_out(rhythm) { return }
   if first_canon(rhythm) is some(entries) { offers.push(Offer(mine, rhythm, entries)) }
 }
