@@ -52,6 +52,10 @@ fn voice_row(rhythm: Rhythm, entry: Int) -> List<u8> {
 
 fn marks(rhythm: Rhythm, entry: Int) -> Text {
   require 0 <= entry < rhythm.cycle
+  claim result.size == rhythm.cycle
+  claim every beat in 0..rhythm.cycle {
+    result[beat] == if rhythm.strikes(entry, beat) { hit } else { rest }
+  }
 
   voice_row(rhythm, entry).into_text() else panic("the marks are ASCII")
 }

@@ -102,16 +102,34 @@ pub fn solve(rhythm: Rhythm, max_canons: CanonLimit?) -> Verdict {
 
 // Returns the canon that `solve` lists first, or none if the rhythm is impossible.
 pub fn first_canon(rhythm: Rhythm) -> List<u8>? {
+  claim fails == (Timer.is_up() returned true)
+  claim if succeeds {
+    if result is some(canon) { is_canon(rhythm, canon) } else { has_no_canon(rhythm) }
+  }
+
   (dividing, _) = sort_pieces(rhythm) else fail OutOfTime {}
   if find_obstacle(rhythm, dividing) is not none { return none }
 
   clashes = find_clashes(rhythm) else fail OutOfTime {}
   var search = Search(clashes, Guide(rhythm, dividing))
   while not Timer.is_up() {
+    invariant identical(search.rhythm(), rhythm)
+    invariant not (Timer.is_up() returned true)
+    invariant every target: List<u8> {
+      if is_canon(rhythm, target) and target[0] == hit { search.is_ahead(target) }
+    }
+
     match search.step() {
       :searching => {}
-      :finished => return none
-      :found(found) => return earliest_rotation(found)
+      :finished => {
+        proof starting_on_zero_is_enough(rhythm, Catalog())
+        return none
+      }
+      :found(found) => {
+        earliest = earliest_rotation(found)
+        proof rotating_keeps_a_canon(rhythm, found, earliest)
+        return earliest
+      }
     }
   }
 
@@ -144,6 +162,9 @@ fn sort_pieces(rhythm: Rhythm) -> (List<Int>, List<Int>)? {
 
 // Returns none if time runs out.
 fn find_clashes(rhythm: Rhythm) -> Clashes? {
+  claim (result is none) == (Timer.is_up() returned true)
+  claim if result is some(found) { identical(found.rhythm, rhythm) and found.is_complete() }
+
   var clashes = Clashes(rhythm)
   while not clashes.is_complete() {
     invariant identical(clashes.rhythm, rhythm)
