@@ -1,7 +1,7 @@
 // Each obstacle rules out every canon. This ties the program's terms to those of src/theory.
 part of obstacles
 
-spec fn starts_of(entries: [u8]) -> List<Int> {
+pub spec fn starts_of(entries: [u8]) -> List<Int> {
   range_list(0, entries.size).filter(entry => entries.get(entry) == hit)
 }
 
@@ -10,7 +10,7 @@ proof fn lands_if_struck(rhythm: Rhythm, entry: Int, beat: Int) {
   claim landings(rhythm.beats, rhythm.cycle, beat - entry) == Int(rhythm.strikes(entry, beat))
 }
 
-proof fn canon_is_a_tiling(rhythm: Rhythm, entries: [u8]) {
+pub proof fn canon_is_a_tiling(rhythm: Rhythm, entries: [u8]) {
   require is_canon(rhythm, entries)
   claim tiles(rhythm.beats, starts_of(entries), rhythm.cycle)
 
