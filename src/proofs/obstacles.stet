@@ -51,7 +51,7 @@ pub proof fn canon_is_a_tiling(rhythm: Rhythm, entries: [u8]) {
   tiling.roles_can_swap(starts_of(entries), rhythm.beats, cycle)
 }
 
-proof fn uneven_has_no_canon(rhythm: Rhythm) {
+pub proof fn uneven_has_no_canon(rhythm: Rhythm) {
   require rhythm.cycle % rhythm.beats.size != 0
   claim has_no_canon(rhythm)
 
