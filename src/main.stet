@@ -83,6 +83,10 @@ fn solve_and_print(rhythm: Rhythm, options: Options) -> Verdict {
   verdict
 }
 
+spec fn is_nearest_asked_for() -> Bool {
+  any cli.read<Options>(_, _, _, _, _) returned asked { asked.offers_nearest }
+}
+
 fn main() -> u8 {
   // Any valid rhythm is solved, just as it was given.
   claim cli.read called
@@ -119,8 +123,21 @@ fn main() -> u8 {
 
   claim before report.conclusion(shown, said) { solve(shown, _) returned said }
   claim after report.conclusion(_, _) returned words {
-    last Console.print(line) returned _ and line == "\n{words}"
+    find_nearest called or (last Console.print(line) returned _ and line == "\n{words}")
   }
+
+  // Offers are looked for just when they're asked for and the rhythm is impossible, and only once
+  // that verdict has been printed. What's found is what's shown.
+  claim before find_nearest(given, most) {
+    is_nearest_asked_for()
+      and (solve(given, most) returned :obstructed(_) or solve(given, most) returned :nothing_fits)
+      and any report.conclusion(_, _) returned words {
+        last Console.print(line) returned _ and line == "\n{words}"
+      }
+  }
+
+  claim result != 1 or not is_nearest_asked_for() or report.print_nearest called
+  claim before report.print_nearest(mine, shown) { find_nearest(mine, _) returned shown }
 
   // Lost output is never passed off as a verdict, and the search doesn't go on after it.
   claim (result == 101) == (Stdout.flush() returned :failed(_))

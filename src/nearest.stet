@@ -223,6 +223,9 @@ fn try_each_ending(
   proved require has_no_repeats(offers)
   proved require every offer in offers { not is_in_branch(offer.rhythm, mine, chosen, beat, quota) }
 
+  // This lets main's rules about flushing be proved without following the recursion.
+  claim before Timer.is_up() { Console.print never called and Stdout.flush never called }
+
   claim fails == (Timer.is_up() returned true)
   claim if succeeds { chosen == start }
   claim has_no_repeats(offers) and every offer in old offers { is_offered(offers, offer.rhythm) }

@@ -162,6 +162,13 @@ pub fn conclusion(rhythm: Rhythm, verdict: Verdict) -> Text {
 
 // Prints a line at a time, since there can be thousands of offers.
 pub fn print_nearest(mine: Rhythm, nearest: Nearest) {
+  // After the title and my rhythm comes a line for each offer, in order, and then the last words.
+  claim if nearest is :found(_, listed, why) {
+    Console.print.calls.size == listed.size + 3
+      and every i, offer in listed { Console.print.calls[2 + i].args.t == offer_line(offer) }
+      and Console.print.calls[2 + listed.size].args.t == "\n{last_words(listed.size, why)}"
+  }
+
   match nearest {
     :prime_cycle =>
       Console.print("In a cycle of {mine.cycle}, only one strike or every beat makes a canon.")
@@ -170,18 +177,31 @@ pub fn print_nearest(mine: Rhythm, nearest: Nearest) {
     :found(changes, offers, ending) => {
       Console.print("Nearest rhythms with a canon, {changes.with_noun("change")} away:")
       Console.print("  {marks(mine, 0)}  yours")
-      for offer in offers { Console.print(offer_line(offer)) }
+      for done, offer in offers {
+        invariant Console.print.calls.size == 2 + done
+        invariant every i in 0..done { Console.print.calls[2 + i].args.t == offer_line(offers[i]) }
+
+        Console.print(offer_line(offer))
+      }
+
       Console.print("\n{last_words(offers.size, ending)}")
     }
   }
 }
 
 fn offer_line(offer: Offer) -> Text {
+  claim every beat in 0..offer.rhythm.cycle {
+    result.get(2 + beat) == if offer.rhythm.beats.has(beat) { hit } else { rest }
+  }
+
   starts = entry_beats(offer.entries)
   "  {marks(offer.rhythm, 0)}  {spaced(offer.rhythm.beats)}, enter on {spaced(starts)}"
 }
 
 fn last_words(count: Int, ending: Ending) -> Text {
+  claim result.starts_with("That's") == (ending is :all_listed)
+  claim result.starts_with("Stopped") == (ending is :enough)
+
   rhythms = count.with_noun("rhythm")
   match ending {
     :all_listed if count == 1 => "That's the only rhythm at that distance."
