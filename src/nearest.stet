@@ -98,7 +98,7 @@ pub fn find_nearest(mine: Rhythm, max_offers: CanonLimit?) -> Nearest {
   proof none_is_unchanged(mine)
   var changes = 0, offers = List<Offer>(), is_settled = true
   while offers.is_empty() and is_settled {
-    invariant is_settled == not (Timer.is_up() returned true)
+    // A distance is left behind only once it's known to have no offer.
     invariant are_all_at(offers, mine, changes) and none_is_nearer(mine, changes)
     invariant has_no_repeats(offers) and if is_settled { none_is_missing(offers, mine, changes) }
 

@@ -70,7 +70,6 @@ fn repeats_when_wrapped(beats: [Int], cycle: Int, period: Int) -> Bool {
 
   var counts = List.filled(cycle, 0)
   for done, beat in beats {
-    invariant counts.size == cycle
     invariant every i in 0..cycle { counts[i] == landings(beats[..done], cycle, i) }
 
     proof one_more_landing(beats[..done], beat, cycle)

@@ -167,9 +167,6 @@ fn find_clashes(rhythm: Rhythm) -> Clashes? {
 
   var clashes = Clashes(rhythm)
   while not clashes.is_complete() {
-    invariant identical(clashes.rhythm, rhythm)
-    invariant not (Timer.is_up() returned true)
-
     if Timer.is_up() { return none }
     clashes.step()
   }

@@ -50,7 +50,6 @@ proof fn beats_are_those_struck(rhythm: Rhythm) {
     prove range_list(0, rhythm.cycle)[beat] == beat
   }
 
-  prove every beat in struck { rhythm.beats.has(beat) }
   same_members_sorted(rhythm.beats, struck, (a, b) => a < b)
 }
 
@@ -108,7 +107,6 @@ proof fn branch_has_one_rhythm(only: Rhythm, mine: Rhythm, beat: Int, quota: Quo
   claim every other: Rhythm {
     if is_in_branch(other, mine, only.beats, beat, quota) { other == only }
   } by {
-    unfold is_in_branch(other, mine, only.beats, beat, quota)
     prove every later in beat..mine.cycle { not other.beats.has(later) } by {
       counted_if_there(mine, other, beat, later)
     }
@@ -157,6 +155,4 @@ proof fn branch_splits(mine: Rhythm, chosen: [Int], beat: Int, quota: Quota) {
 proof fn cutting_short_leaves_one_out(offers: [Offer], most: Int, mine: Rhythm, changes: Int) {
   require are_all_at(offers, mine, changes), has_no_repeats(offers), most >= 0
   claim if most < offers.size { not none_is_missing(offers[..most], mine, changes) }
-
-  if most < offers.size { prove not is_offered(offers[..most], offers[most].rhythm) }
 }

@@ -28,7 +28,5 @@ proof fn one_more_landing(beats: [Int], beat: Int, cycle: Int) {
     landings(beats + [beat], cycle, i) == landings(beats, cycle, i) + Int(i == beat % cycle)
   } by {
     prove divides(cycle, i - beat) == (i == beat % cycle)
-    unfold landings(beats + [beat], cycle, i)
-    unfold landings(beats, cycle, i)
   }
 }
