@@ -55,6 +55,36 @@ and a long list or a huge cycle can take gigabytes.
 | 101 | Output was lost, as on a full disk |
 | 102 | Memory ran out |
 
+## When a rhythm is impossible
+With `--nearest`, or `-n`, the verdict is followed by every rhythm that has a canon and takes the
+fewest changes to reach from yours. One change is to drop a strike, add one, or move one to any other
+beat. It works in cycles of up to 1,024 beats, and the exit code stays 1, even if time then runs out.
+
+    $ out/interlock --cycle 8 --nearest 0 3 6 | tail -n 9
+    Nearest rhythms with a canon, 1 change away:
+      x..x..x.  yours
+      xx.x..x.  0 1 3 6, enter on 0 4
+      x..x.xx.  0 3 5 6, enter on 0 4
+      x..x....  0 3, enter on 0 2 4 6
+      ...x..x.  3 6, enter on 0 2 4 6
+      x.....x.  0 6, enter on 0 1 4 5
+
+    That's all 5 rhythms at that distance.
+
+Each offer has the entries of the first canon that the command lists for it. Rotations count as
+different rhythms. One strike or every beat is never offered, so a cycle of prime length has no offers.
+
+Those whose number of strikes is closest to yours come first, then those with the least drift, and
+then those with the lower beats. For each beat that just one of the two rhythms strikes, the drift
+adds how far it is to the other's closest strike, either way round the cycle. `--max 3` shows the
+first three.
+
+The offers are settled within two seconds for any rhythm in up to 16 beats, and for up to eight
+strikes in up to 32. There's no such promise beyond that, where a rhythm that's several changes from
+a canon can use up the time. One time limit covers the whole run. If it runs out, the offers that
+were found are still listed, and none takes more changes than it has to. Sorting and printing them
+comes after the limit, and takes about half a second for half a million.
+
 ## What's proved
 These hold for every rhythm and cycle, unless the command crashes, as it does if memory runs out.
 src/canon.stet defines a canon.
@@ -73,6 +103,16 @@ Of `solve`, in src/solver.stet:
   src/theory/cyclotomic.stet. That it agrees with long division is only tested, and the proof of
   "impossible" doesn't rest on that.
 
+Of `find_nearest`, in src/nearest.stet. It counts the changes between two rhythms as the strikes that
+only one has, or those that only the other has, whichever are more.
+- With its entries, each offer strikes every beat exactly once. It has more than one strike and fewer
+  than every beat, is just as many changes away as is stated, and is listed once.
+- No rhythm that could be offered takes fewer changes, even if time runs out.
+- If the list is called complete, no rhythm at that distance is missing.
+- No more are listed than `--max` allows. It says that there are more only if there are, and blames
+  time just when the timer has said that it's up.
+- A prime cycle is always said to have nothing to offer, and that's never said of one that has.
+
 Of the search, in src/search.stet:
 - If the entries that it's given to try first are a canon, it tries no others and takes no voice
   back until it has found that canon. That they are one, and how long it takes, are only tested.
@@ -80,9 +120,12 @@ Of the search, in src/search.stet:
 Of the command, in src/main.stet and src/report.stet:
 - The rhythm that's solved is the one that was read from the command line, and every grid is a
   canon of that rhythm.
-- The verdict is printed last, and begins "No canon is possible" just when `solve` declares that.
-  Unless output was lost, the exit code is 1 just then, and 3 just when time ran out before `--max`
-  was met.
+- The verdict is printed last, apart from any offers, and begins "No canon is possible" just when
+  `solve` declares that. Unless output was lost, the exit code is 1 just then, and 3 just when `solve`
+  ran out of time before `--max` was met.
+- Unless output was lost, offers are looked for just when `--nearest` is given and the rhythm is
+  impossible, and only once that verdict is printed. Each one that `find_nearest` returns gets a line
+  that marks just its strikes. The last line begins "That's" just when the list is complete.
 - All that has been printed has been flushed whenever the timer is read.
 - Once a flush says that output was lost, the search stops, and just then the exit code is 101.
 - Below its title and ruler, a grid has one row for each entry, in order, and nothing else. Each is
@@ -105,6 +148,13 @@ T2 are Coven and Meyerowitz's two conditions.
 - That a search stops at its time limit, which is ten seconds by default. That's tested exactly on a
   fake clock, and to within three seconds on the real one, with up to 50,000 strikes or a billion
   beats.
+- That the offers are in order, that `--max` keeps the first of them, and that their count of changes
+  is the fewest drops, adds and moves. They're compared with a model that makes those changes one at a
+  time, for every rhythm in cycles of up to 10 beats, and for drawn ones in up to 16.
+- That an offer's entries are those that are listed first for it, and that its beats and entries are
+  printed as the right numbers.
+- That the offers are settled within two seconds, and that their search stops at the time limit.
+  The first is tested on the real clock, with the rhythm that leaves the most others to try.
 - That what `solve` finds is what's printed. The printed factors and entries are compared with a
   plain model's, for every rhythm in cycles of up to 8 beats, and for some in cycles of up to 105.
 - That the numbers in an obstacle's explanation bear it out.
