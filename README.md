@@ -72,7 +72,7 @@ beat. It works in cycles of up to 1,024 beats, and the exit code stays 1, even i
     That's all 5 rhythms at that distance.
 
 Each offer has the entries of the first canon that the command lists for it. Rotations count as
-different rhythms. One strike or every beat is never offered, so a cycle of prime length has no offers.
+different rhythms. One strike or every beat is never offered, so a prime cycle has no offers.
 
 Those whose number of strikes is closest to yours come first, then those with the least drift, and
 then those with the lower beats. For each beat that just one of the two rhythms strikes, the drift
