@@ -1,35 +1,39 @@
 # Notes
 
 ## Open questions
-- Two offers can tie on strikes and drift with no beat that differs, when one is the start of the
-  other. For `--cycle 8 0 1 2`, those are 0 1 and 0 1 2 3. Which comes first? For now it's the
-  shorter, as in a dictionary.
+- Several rotations of one canon can fit the voices that I name. For `--cycle 8 --enter 1 0 4`,
+  0 1 2 3 and 1 2 3 4 both do. Should each be listed? For now rule 2 holds, and just the one whose
+  entries come earliest is shown.
 
 ## Rules that must always hold
 1. In every canon, each beat of the cycle is struck by exactly one voice.
 2. Canons that are merely rotations of each other are listed once, however they were found.
 3. A search that runs out of time never declares my rhythm impossible.
 4. If I'm told that my rhythm is impossible, it has no canon.
-5. If I'm told that the list is complete, no canon is missing from it.
+5. If I'm told that the list is complete, no canon that fits my `--enter` beats is missing from it.
 6. A grid has one row for each voice, which is my rhythm, starting at that voice's entry.
 7. Each cyclotomic factor of my cycle is listed once, and in the right list.
-8. If `--max` tells me that there are more canons, there are.
-9. A search that can't finish stops at my time limit, or soon after it, with or without `--nearest`.
+8. If `--max` tells me that there are more canons, there are, and they fit my `--enter` beats.
+9. A search that can't finish stops at my time limit, or soon after it, whatever my other options.
 10. If my output is lost, I'm told so, and the search stops.
 11. In a cycle of up to 1,024 beats, if my rhythm has a canon, I'm shown one within a second, unless
-    I set a shorter time limit.
+    I set a shorter time limit or give more than one `--enter`.
 12. Every rhythm that I'm offered has a canon: with the entries shown, each beat is struck exactly
     once.
 13. No rhythm that could be offered takes fewer changes than those shown, even if time runs out. If
     I'm told that's all, none at that distance is missing.
 14. The offers are settled within two seconds for any rhythm in up to 16 beats, and for up to eight
     strikes in up to 32, unless I set a shorter time limit.
+15. Every canon that I'm shown has a voice entering on each beat that I named.
+16. If I'm told that no canon has these entries, none does.
+17. If my own voices collide, I'm told that no canon has these entries at once, with no search.
 
 ## Other rules
 - Beats may be given in any order. A beat that's given twice is refused, and so is an empty rhythm.
 - A beat outside the cycle is refused, and not wrapped.
 - A rhythm that doesn't strike beat 0 keeps its opening rest, and an entry is where that rest begins.
-- A canon is shown in the rotation whose entries come earliest, so one voice always enters on beat 0.
+- A canon is shown in the rotation whose entries come earliest, of those that fit any `--enter`
+  beats. So without that option, one voice always enters on beat 0.
 - A mirror image counts as another canon, unless it's also a rotation.
 - The factors and the canons are printed as they're found, even into a pipe or a file. Canons come
   in an order that's the same on every run.
@@ -40,9 +44,14 @@
   says so and gives no verdict.
 - `--nearest` is refused in a cycle of more than 1,024 beats even if the rhythm has a canon, and
   before anything is printed.
+- If one of two tied offers is the start of the other, as 0 1 is of 0 1 2 3, the shorter comes first.
 - The verdict is shown before the search for offers starts, even in a pipe. The offers come together
   at its end.
 - The offers are settled once every rhythm at their distance has been tried, so `--max` doesn't
   shorten that search. If time runs out first, the last line blames time even if `--max` was met, and
   counts the offers that are listed. They needn't be the first of the full order.
 - In a cycle of prime length, the line that says so is printed even if the time is up by then.
+- With `--enter`, a rhythm that only a full search could rule out is told that no canon has these
+  entries, and not that it's impossible.
+- My voices are checked for a collision after the factors, and within the time limit. So with
+  `--time-limit 0s`, time runs out first.
