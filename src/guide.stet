@@ -4,7 +4,8 @@
 // the beats whose kth digit from the right is 0. Their polynomial has every piece whose order is a
 // multiple of p^k but not of p^(k+1), for each p^k that the rhythm lacks. If the rhythm meets
 // conditions T1 and T2 (see obstacles.stet), it has all the other pieces, so the two make a canon.
-// That's Coven and Meyerowitz's Theorem A, with the entries multiplied to make them simpler.
+// That's Coven and Meyerowitz's Theorem A, with the entries multiplied to make them simpler. Any
+// rotation of a canon is one too, so the beats can be counted from wherever the first voice enters.
 //
 // Łaba and Londner showed that in a cycle of up to 1,024 beats, among others, every rhythm that has
 // a canon meets both. No verdict rests on any of this, since a guide only sets the search's order.
@@ -17,10 +18,12 @@ data Digit { place: Place, next_place: Place }
 type Place = Int where it >= 1
 
 // It lists no entries, since a long cycle can have billions.
-pub type Guide { zero_digits: List<Digit> }
+pub type Guide { start: Int, zero_digits: List<Digit> }
 
 // `factors` has the order of each piece of x^n - 1 that divides the rhythm.
-pub fn Guide.new(rhythm: Rhythm, factors: [Int]) -> Guide {
+pub fn Guide.new(rhythm: Rhythm, factors: [Int], start: Int = 0) -> Guide {
+  claim result.has(start)
+
   var zero_digits = List<Digit>()
 
   // Φ(p^k) is p at x = 1, so it can only divide a rhythm whose strikes are a multiple of p.
@@ -32,11 +35,11 @@ pub fn Guide.new(rhythm: Rhythm, factors: [Int]) -> Guide {
     }
   }
 
-  Guide { zero_digits }
+  Guide { start, zero_digits }
 }
 
 pub fn Guide.has(self, entry: Int) -> Bool {
-  @zero_digits.all(digit => entry % digit.next_place < digit.place)
+  @zero_digits.all(digit => (entry - @start).floor_mod(digit.next_place) < digit.place)
 }
 
 // Says whether a voice enters on each of the guide's beats, and on no other.
