@@ -15,6 +15,11 @@ pub spec fn is_rotation(original: [u8], other: [u8]) -> Bool {
   any shift in 0..original.size { other == rotated(original, shift) }
 }
 
+// Says whether a voice enters on each of these beats.
+pub spec fn has_entries(pattern: [u8], beats: [Int]) -> Bool {
+  every beat in beats { pattern.get(beat) == hit }
+}
+
 // Returns the beats on which a voice enters.
 pub fn entry_beats(entries: [u8]) -> List<Int> {
   claim result == range_list(0, entries.size).filter(beat => entries[beat] == hit)

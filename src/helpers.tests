@@ -28,7 +28,7 @@ pub fn factors_of(cycle: Int, beats: [Int]) -> List<Int> {
   divisors(cycle).filter(order => polynomial.has_cyclotomic_factor(order))
 }
 
-pub fn new_search(cycle: Int, beats: [Int]) -> Search {
+pub fn new_search(cycle: Int, beats: [Int], fixed: [Int] = [0]) -> Search {
   rhythm = Rhythm(cycle, beats)
-  Search(all_clashes(rhythm), Guide(rhythm, factors_of(cycle, beats)))
+  Search(all_clashes(rhythm), Guide(rhythm, factors_of(cycle, beats), fixed[0]), fixed)
 }

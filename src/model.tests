@@ -6,7 +6,7 @@ pub fn beats_of(pattern: Int) -> List<Int> {
 }
 
 // Returns every way to add voices to these entries until each beat is struck once.
-fn completions(cycle: Int, beats: [Int], entries: [Int]) -> List<List<Int>> {
+pub fn completions(cycle: Int, beats: [Int], entries: [Int]) -> List<List<Int>> {
   var strikes = List.filled(cycle, 0)
   for entry in entries {
     for beat in beats { strikes[(entry + beat) % cycle] += 1 }

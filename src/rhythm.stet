@@ -24,6 +24,13 @@ pub Mistake is Shown {
   }
 }
 
+// Says whether these are beats of the cycle, in rising order and with none repeated.
+pub spec fn are_rising(cycle: Int, beats: [Int]) -> Bool {
+  every beat in beats { 0 <= beat < cycle } and every i in 0..beats.size {
+    every j in 0..i { beats[j] < beats[i] }
+  }
+}
+
 // The struck beats may come in any order.
 pub fn Rhythm.new(cycle: Cycle, struck: [Int]) -> Rhythm {
   claim if succeeds { result.cycle == cycle and result.beats == struck.sorted() }
@@ -44,10 +51,7 @@ pub fn Rhythm.new(cycle: Cycle, struck: [Int]) -> Rhythm {
 
 // For beats that the program has chosen itself, which need no sorting or checking.
 pub fn Rhythm.from_rising(cycle: Cycle, beats: [Int]) -> Rhythm {
-  proved require beats.size > 0 and every beat in beats { 0 <= beat < cycle }
-  proved require every i in 0..beats.size {
-    every j in 0..i { beats[j] < beats[i] }
-  }
+  proved require beats.size > 0 and are_rising(cycle, beats)
 
   Rhythm { cycle, beats }
 }

@@ -1,4 +1,4 @@
-// A backtracking search for every canon that has a voice entering on beat 0.
+// A backtracking search for every canon that has a voice entering on each of some fixed beats.
 //
 // It fills the gap that has the fewest ways left to fill it, so that forced entries and dead ends
 // show at once. But a wrong entry can still show only after millions of steps, so it tries the
@@ -8,17 +8,24 @@ part proofs/search
 import ./board { Board, Choice, collide }
 import ./canon { is_canon, is_struck, plays }
 import ./clashes { Clashes }
-import ./entries { hit, rest }
+import ./entries { has_entries, hit, rest }
 import ./guide { Guide }
-import ./rhythm { Rhythm }
+import ./rhythm { Rhythm, are_rising }
 
 pub type Step = searching | found(List<u8>) | finished
 
 pub type Search {
   board: Board,
   guide: Guide,
-  choices: List<Choice>,  // This is empty once the search has finished.
+  // The entries of the first voices to be chosen, which are never taken back.
+  pub readonly fixed: List<Int>,
+  choices: List<Choice> = [],
+  is_finished: Bool = false,
 }
+  claim are_rising(@board.rhythm.cycle, @fixed)
+  claim every i in 0..min(@fixed.size, @choices.size) {
+    @choices[i].enters and @choices[i].entry == @fixed[i]
+  }
   claim every choice in @choices { 0 <= choice.entry < @board.rhythm.cycle }
   claim is_tallied(@board, @choices)
   claim voices_keep_apart(@board.rhythm, @choices)
@@ -45,11 +52,11 @@ spec fn follows(target: [u8], choices: [Choice]) -> Bool {
 }
 
 // Says whether the target lies down a branch that backtracking from these choices has yet to take.
-spec fn is_postponed(target: [u8], choices: [Choice]) -> Bool {
-  if choices.size < 2 { return false }
+spec fn is_postponed(target: [u8], choices: [Choice], fixed_count: Int) -> Bool {
+  if choices.size == 0 or choices.size <= fixed_count { return false }
   earlier = choices[..choices.size - 1]
   latest = choices[choices.size - 1]
-  is_postponed(target, earlier)
+  is_postponed(target, earlier, fixed_count)
     or (follows(target, earlier) and latest.enters and target.get(latest.entry) != hit)
 }
 
@@ -57,33 +64,39 @@ pub spec fn Search.rhythm(self) -> Rhythm { @board.rhythm }
 
 // Says whether the search has yet to get past these entries.
 pub spec fn Search.is_ahead(self, target: [u8]) -> Bool {
-  @choices.size > 0 and (follows(target, @choices) or is_postponed(target, @choices))
+  not @is_finished
+    and has_entries(target, @fixed)
+    and (follows(target, @choices) or is_postponed(target, @choices, @fixed.size))
 }
 
 // Says whether these are the guide's entries, and every choice so far agrees with them.
 pub spec fn Search.is_heading_for(self, target: [u8]) -> Bool {
-  @guide.matches(target) and @choices.size > 0 and follows(target, @choices)
+  @guide.matches(target)
+    and not @is_finished
+    and has_entries(target, @fixed)
+    and follows(target, @choices)
 }
 
-pub fn Search.new(clashes: Clashes, guide: Guide) -> Search {
+pub fn Search.new(clashes: Clashes, guide: Guide, fixed: [Int]) -> Search {
   require clashes.is_complete()
-  claim identical(result.rhythm(), clashes.rhythm)
+  proved require are_rising(clashes.rhythm.cycle, fixed)
+  claim identical(result.rhythm(), clashes.rhythm) and result.fixed == fixed
   claim every target: List<u8> {
-    if target.get(0) == hit { result.is_ahead(target) }
+    if has_entries(target, fixed) { result.is_ahead(target) }
   }
 
   claim every target: List<u8> {
-    if target.size > 0 and guide.matches(target) { result.is_heading_for(target) }
+    if has_entries(target, fixed) and guide.matches(target) { result.is_heading_for(target) }
   }
 
-  var search = Search { board: Board(clashes), guide, choices: [] }
-  search.choose(Choice { entry: 0, enters: true })
-  search
+  Search { board: Board(clashes), guide, fixed }
 }
 
 pub fn Search.step(edit self) -> Step {
-  claim identical(@rhythm(), (old self).rhythm())
-  claim if result is :found(entries) { is_canon(@rhythm(), entries) }
+  claim identical(@rhythm(), (old self).rhythm()) and @fixed == old @fixed
+  claim if result is :found(entries) {
+    is_canon(@rhythm(), entries) and has_entries(entries, @fixed)
+  }
 
   // The search never gets past a canon without finding it, or finishes with one still ahead.
   claim every target: List<u8> {
@@ -103,7 +116,13 @@ pub fn Search.step(edit self) -> Step {
     }
   }
 
-  if @choices.is_empty() { return :finished }
+  if @is_finished { return :finished }
+  if @fixed.get(@choices.size) is some(entry) {
+    if @board.blockers[entry] != 0 { return :finished }
+    @choose(Choice { entry, enters: true })
+    return :searching
+  }
+
   if not @board.catch_up() { return :searching }
 
   gap = @board.hardest_gap() else {
@@ -151,25 +170,31 @@ fn Search.entry_pattern(self) -> List<u8> {
   pattern
 }
 
-// Takes out the latest voice, and rules out its entry. The first voice's is never ruled out, since
-// any canon can be rotated to have a voice on beat 0.
+// Takes out the latest voice, and rules out its entry. If only the fixed voices are left, the
+// search has finished.
 fn Search.backtrack(edit self) {
   claim identical(@rhythm(), (old self).rhythm())
   claim every target: List<u8> {
-    if is_postponed(target, old @choices) { @is_ahead(target) }
+    if (old self).is_ahead(target) and is_postponed(target, old @choices, @fixed.size) {
+      @is_ahead(target)
+    }
   }
 
-  while not @choices.is_empty() {
+  while @choices.size > @fixed.size {
     invariant every target: List<u8> {
-      if is_postponed(target, old @choices) { is_postponed(target, @choices) }
+      if is_postponed(target, old @choices, @fixed.size) {
+        is_postponed(target, @choices, @fixed.size)
+      }
     }
 
     undone = @undo()
-    if undone.enters and not @choices.is_empty() {
+    if undone.enters {
       @choose(Choice { entry: undone.entry, enters: false })
       return
     }
   }
+
+  @is_finished = true
 }
 
 fn Search.choose(edit self, choice: Choice) {

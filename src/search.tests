@@ -27,6 +27,26 @@ test "finds just what the model finds, for every rhythm in a short cycle" {
   }
 }
 
+test "finds each way to complete the fixed voices once, and nothing else" {
+  cycle = each(1..=8)
+  for pattern in 1..(1 << cycle) {
+    beats = model.beats_of(pattern)
+    for fixed_pattern in 1..(1 << cycle) {
+      fixed = model.beats_of(fixed_pattern)
+      var search = new_search(cycle, beats, fixed), found = List<List<Int>>()
+      loop {
+        match search.step() {
+          :searching => {}
+          :found(canon) => found.push(entry_beats(canon))
+          :finished => break
+        }
+      }
+
+      expect found.sorted() == model.completions(cycle, beats, fixed).sorted()
+    }
+  }
+}
+
 // In a Vuza canon, neither the rhythm nor the entries repeat within the cycle. In 72 beats, there
 // are known to be three such rhythms of 6 strikes and six of 12, and each fits all of the other
 // kind.

@@ -111,7 +111,7 @@ pub fn first_canon(rhythm: Rhythm) -> List<u8>? {
   if find_obstacle(rhythm, dividing) is not none { return none }
 
   clashes = find_clashes(rhythm) else fail OutOfTime {}
-  var search = Search(clashes, Guide(rhythm, dividing))
+  var search = Search(clashes, Guide(rhythm, dividing), [0])
   while not Timer.is_up() {
     invariant identical(search.rhythm(), rhythm)
     invariant not (Timer.is_up() returned true)
@@ -176,7 +176,7 @@ fn find_clashes(rhythm: Rhythm) -> Clashes? {
 
 fn list_canons(rhythm: Rhythm, guide: Guide, max_canons: CanonLimit?) -> Verdict {
   clashes = find_clashes(rhythm) else return :out_of_time(0)
-  var search = Search(clashes, guide), catalog = Catalog(), count = 0
+  var search = Search(clashes, guide, [0]), catalog = Catalog(), count = 0
   while not Timer.is_up() {
     invariant identical(search.rhythm(), rhythm)
     invariant not (Timer.is_up() returned true)
