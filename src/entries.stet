@@ -32,46 +32,59 @@ pub fn entry_beats(entries: [u8]) -> List<Int> {
   beats
 }
 
-// Returns the rotation in which the voices enter earliest, which stands for all the others. That's
-// the greatest, since a hit sorts after a rest.
-pub fn earliest_rotation(entries: [u8]) -> List<u8> {
+// Of the rotations that have the named entries, returns the one in which the voices enter earliest,
+// which stands for all the others. That's the greatest, since a hit sorts after a rest.
+pub fn earliest_rotation(entries: [u8], named: [Int] = []) -> List<u8> {
   require entries.size > 0
-  claim is_rotation(entries, result)
-  claim every shift in 0..entries.size { not result.less(rotated(entries, shift)) }
+  proved require has_entries(entries, named)
+  claim is_rotation(entries, result) and has_entries(result, named)
+  claim has_no_earlier_rotation(entries, named, result)
 
   size = entries.size
   twice = entries + entries
   var best = 0
   for shift in 1..size {
-    if twice[best..best + size] < twice[shift..shift + size] { best = shift }
+    turned = twice[shift..shift + size]
+    if twice[best..best + size] < turned and named.all(beat => turned[beat] == hit) { best = shift }
   }
 
   copy twice[best..best + size]
 }
 
-spec fn is_earliest(entries: [u8]) -> Bool {
-  every shift in 0..entries.size { not entries.less(rotated(entries, shift)) }
+// Says whether no rotation of the entries both has the named ones and comes earlier than `best`.
+pub spec fn has_no_earlier_rotation(entries: [u8], named: [Int], best: [u8]) -> Bool {
+  every shift in 0..entries.size {
+    if has_entries(rotated(entries, shift), named) { not best.less(rotated(entries, shift)) }
+  }
 }
 
-// The canons that have been listed so far.
-pub type Catalog { pub readonly listed: Set<List<u8>> }
-  claim every entries in @listed { is_earliest(entries) }
+spec fn is_earliest(entries: [u8], named: [Int]) -> Bool {
+  has_entries(entries, named) and has_no_earlier_rotation(entries, named, entries)
+}
+
+// The canons that have been listed so far, each in a rotation that has the named entries.
+pub type Catalog { pub readonly named: List<Int>, pub readonly listed: Set<List<u8>> }
+  claim every entries in @listed { is_earliest(entries, @named) }
 
 pub spec fn Catalog.covers(self, entries: [u8]) -> Bool {
   any listed in @listed { is_rotation(entries, listed) }
 }
 
-pub fn Catalog.new() -> Catalog {
-  claim result.listed.is_empty()
+pub fn Catalog.new(named: [Int] = []) -> Catalog {
+  claim result.named == named and result.listed.is_empty()
 
-  Catalog { listed: Set() }
+  Catalog { named, listed: Set() }
 }
 
 // Returns the rotation to list, or none if some rotation has been listed already.
 pub fn Catalog.add(edit self, entries: [u8]) -> List<u8>? {
   require entries.size > 0
+  proved require has_entries(entries, @named)
+  claim @named == old @named
   claim if result is some(added) {
-    is_rotation(entries, added) and @listed.keys() == (old @listed).keys() + [added]
+    is_rotation(entries, added)
+      and has_entries(added, @named)
+      and @listed.keys() == (old @listed).keys() + [added]
   } else {
     identical(self, old self)
   }
@@ -88,12 +101,12 @@ pub fn Catalog.add(edit self, entries: [u8]) -> List<u8>? {
     if (old self).covers(other) { @covers(other) }
   }
 
-  earliest = earliest_rotation(entries)
-  proof best_rotation_is_earliest(entries, earliest)
+  earliest = earliest_rotation(entries, @named)
+  proof best_rotation_is_earliest(entries, @named, earliest)
   prove every earlier in @listed {
     if is_rotation(earlier, earliest) { earlier == earliest }
   } by {
-    only_one_is_earliest(earlier, earliest)
+    only_one_is_earliest(earlier, earliest, @named)
   }
 
   if @listed.add(earliest) { earliest } else { none }

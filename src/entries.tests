@@ -6,11 +6,25 @@ fn pattern_of(marks: [Bool]) -> List<u8> {
 
 expect entry_beats(".x..xx") == [1, 4, 5]
 expect earliest_rotation("x..x.x") == "xx..x.".bytes
+expect earliest_rotation("x..x.x", [3]) == "x.xx..".bytes
+expect earliest_rotation("..xx.x", [2]) == "x.x..x".bytes
 
 test "the earliest rotation is the model's first" (first: Bool, others: List<Bool>) {
   entries = pattern_of([first] + others)
   expect entry_beats(earliest_rotation(entries))
     == model.first_rotation(entries.size, entry_beats(entries))
+}
+
+test "and so is the earliest that keeps some named entries" {
+  size = each(1..=8)
+  for pattern in 1..(1 << size) {
+    entries = pattern_of(List.filled_by(size, beat => ((pattern >> beat) & 1) == 1))
+    for kept in 0..(1 << size) {
+      named = model.beats_of(pattern & kept)
+      expect entry_beats(earliest_rotation(entries, named))
+        == model.first_rotation(size, entry_beats(entries), named)
+    }
+  }
 }
 
 test "a rotation is listed once, but a mirror image is another canon" {
@@ -19,4 +33,11 @@ test "a rotation is listed once, but a mirror image is another canon" {
   expect catalog.add("..xx.x.") is none
   expect catalog.add("x.x...x") is none
   expect catalog.add(".x.xx..") == "xx...x.".bytes
+}
+
+test "a canon is listed once, even if several of its rotations have the named entries" {
+  var catalog = Catalog([1, 2])
+  expect catalog.add(".xxx....") == "xxx.....".bytes
+  expect catalog.add("xxx.....") is none
+  expect catalog.add(".xx...x.") == ".xx...x.".bytes
 }

@@ -23,12 +23,12 @@ pub fn is_canon(cycle: Int, beats: [Int], entries: [Int]) -> Bool {
   struck.sorted() == List.filled_by(cycle, beat => beat)
 }
 
-// Returns whichever rotation of the entries sorts first.
-pub fn first_rotation(cycle: Int, entries: [Int]) -> List<Int> {
+// Returns whichever rotation of the entries sorts first, of those that keep the named ones.
+pub fn first_rotation(cycle: Int, entries: [Int], named: [Int] = []) -> List<Int> {
   var first = entries.sorted()
   for shift in 1..cycle {
     rotated = entries.map(entry => (entry + shift) % cycle).sorted()
-    if rotated < first { first = rotated }
+    if rotated < first and named.all(beat => rotated.has(beat)) { first = rotated }
   }
 
   first

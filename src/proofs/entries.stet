@@ -1,4 +1,5 @@
-// Rotation is an equivalence, and each of its classes has just one earliest pattern.
+// Rotation is an equivalence, and each of its classes has just one earliest pattern with the named
+// entries, if it has any.
 part of entries
 
 proof fn rotations_add(pattern: [u8], first: Int, second: Int) {
@@ -35,18 +36,20 @@ proof fn rotation_is_symmetric(a: [u8], b: [u8]) {
   }
 }
 
-proof fn best_rotation_is_earliest(entries: [u8], best: [u8]) {
-  require is_rotation(entries, best)
-  require every shift in 0..entries.size { not best.less(rotated(entries, shift)) }
-  claim is_earliest(best)
+proof fn best_rotation_is_earliest(entries: [u8], named: [Int], best: [u8]) {
+  require is_rotation(entries, best), has_entries(best, named)
+  require has_no_earlier_rotation(entries, named, best)
+  claim is_earliest(best, named)
 
-  prove every shift in 0..best.size { not best.less(rotated(best, shift)) } by {
+  prove every shift in 0..best.size {
+    if has_entries(rotated(best, shift), named) { not best.less(rotated(best, shift)) }
+  } by {
     rotation_is_transitive(entries, best, rotated(best, shift))
   }
 }
 
-proof fn only_one_is_earliest(a: [u8], b: [u8]) {
-  require is_rotation(a, b), is_earliest(a), is_earliest(b)
+proof fn only_one_is_earliest(a: [u8], b: [u8], named: [Int]) {
+  require is_rotation(a, b), is_earliest(a, named), is_earliest(b, named)
   claim a == b
 
   rotation_is_symmetric(a, b)
