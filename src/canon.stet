@@ -1,7 +1,7 @@
 // What a canon is. The program's claims are stated in these terms.
 part proofs/canon
 
-import ./entries { hit, is_rotation, rest, rotated }
+import ./entries { has_entries, hit, is_rotation, rest, rotated }
 import ./rhythm { Rhythm, steps_between }
 
 pub spec fn is_canon(rhythm: Rhythm, entries: [u8]) -> Bool {
@@ -13,6 +13,15 @@ pub spec fn is_canon(rhythm: Rhythm, entries: [u8]) -> Bool {
 
 pub spec fn has_no_canon(rhythm: Rhythm) -> Bool {
   every entries: List<u8> { not is_canon(rhythm, entries) }
+}
+
+// Says whether this is a canon in which a voice enters on each named beat.
+pub spec fn fits(rhythm: Rhythm, named: [Int], entries: [u8]) -> Bool {
+  is_canon(rhythm, entries) and has_entries(entries, named)
+}
+
+pub spec fn no_canon_fits(rhythm: Rhythm, named: [Int]) -> Bool {
+  every entries: List<u8> { not fits(rhythm, named, entries) }
 }
 
 // Says whether a voice enters at `entry`, and strikes this beat.

@@ -56,7 +56,7 @@ Printer is Findings {
 fn exit_code(verdict: Verdict) -> u8 {
   match verdict {
     :all_listed(_) | :enough(_) | :enough_maybe_all(_) => 0
-    :obstructed(_) | :nothing_fits => 1
+    :obstructed(_) | :nothing_fits | :entries_ruled_out(_) => 1
     :out_of_time(_) => 3
   }
 }
@@ -67,7 +67,7 @@ fn solve_and_print(rhythm: Rhythm, options: Options) -> Verdict {
 
   deadline = Deadline { started: Clock.monotonic(), limit: options.time_limit }
   verdict = with Timer = deadline, Findings = Printer { rhythm } {
-    solve(rhythm, options.max_canons)
+    solve(rhythm, [], options.max_canons)
   }
 
   Console.print("\n{report.conclusion(rhythm, verdict)}")
@@ -98,7 +98,7 @@ fn main() -> u8 {
     Stdout.flush() returned :failed(_) or (solve called and report.conclusion called)
   }
 
-  claim before solve(given, most) {
+  claim before solve(given, _, most) {
     any cli.read<Options>(_, _, _, _, _) returned asked {
       given.cycle == asked.cycle
         and given.beats == asked.beats.sorted()
@@ -118,10 +118,10 @@ fn main() -> u8 {
   }
 
   claim if result == 1 {
-    any solve(given, _) returned _ { has_no_canon(given) }
+    any solve(given, _, _) returned _ { has_no_canon(given) }
   }
 
-  claim before report.conclusion(shown, said) { solve(shown, _) returned said }
+  claim before report.conclusion(shown, said) { solve(shown, _, _) returned said }
   claim after report.conclusion(_, _) returned words {
     find_nearest called or (last Console.print(line) returned _ and line == "\n{words}")
   }
@@ -130,7 +130,8 @@ fn main() -> u8 {
   // that verdict has been printed. What's found is what's shown.
   claim before find_nearest(given, most) {
     is_nearest_asked_for()
-      and (solve(given, most) returned :obstructed(_) or solve(given, most) returned :nothing_fits)
+      and (solve(given, _, most) returned :obstructed(_)
+        or solve(given, _, most) returned :nothing_fits)
       and any report.conclusion(_, _) returned words {
         last Console.print(line) returned _ and line == "\n{words}"
       }

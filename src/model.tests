@@ -34,9 +34,13 @@ pub fn first_rotation(cycle: Int, entries: [Int], named: [Int] = []) -> List<Int
   first
 }
 
-// Returns the entries of each canon, in its first rotation and in sorted order.
-pub fn canons(cycle: Int, beats: [Int]) -> List<List<Int>> {
-  var found = completions(cycle, beats, []).map(entries => first_rotation(cycle, entries)).sorted()
+// Returns the entries of each canon that has the named ones, in its first rotation that does, and
+// in sorted order.
+pub fn canons(cycle: Int, beats: [Int], named: [Int] = []) -> List<List<Int>> {
+  var found = completions(cycle, beats, [])
+    .filter(entries => named.all(beat => entries.has(beat)))
+    .map(entries => first_rotation(cycle, entries, named))
+    .sorted()
   found.dedup()
   found
 }

@@ -148,6 +148,7 @@ pub fn conclusion(rhythm: Rhythm, verdict: Verdict) -> Text {
       {impossible}
       Division didn't settle it, but a full search did: all entries collide or leave a gap.
       """
+    :entries_ruled_out(named) => "No canon has these entries: {spaced(named)}."
     :all_listed(1) => "That's the only canon, apart from its rotations."
     :all_listed(count) => "That's all {count.with_noun("canon")}, apart from their rotations."
     :enough(count) => "Stopped after {count.with_noun("canon")}, as asked. There are more."

@@ -2,14 +2,14 @@
 part proofs/solver
 
 import system { FsError }
-import ./canon { has_no_canon, is_canon, rotating_keeps_a_canon }
+import ./canon { fits, has_no_canon, is_canon, no_canon_fits, rotating_keeps_a_canon }
 import ./clashes { Clashes }
 import ./entries { Catalog, earliest_rotation, hit, is_rotation }
 import ./guide { Guide }
 import ./obstacles { Obstacle, find_obstacle, lists_pieces }
 import ./polynomial { Polynomial }
 import ./primes { divisors }
-import ./rhythm { Rhythm }
+import ./rhythm { Rhythm, are_rising }
 import ./search { Search }
 import ./theory/cyclotomic { has_piece }
 
@@ -31,12 +31,15 @@ pub type CanonLimit = Int where it >= 1
 pub type Verdict =
   | obstructed(Obstacle)          // Division rules out any canon.
   | nothing_fits                  // The search finished, and found no canon.
+  | entries_ruled_out(List<Int>)  // No canon has the named entries.
   | all_listed(count: Int)        // The search finished, and found some.
   | enough(count: Int)            // As many were listed as were asked for, and there's another.
   | enough_maybe_all(count: Int)  // The same, but time ran out before another was found.
   | out_of_time(count: Int)
 
-pub fn solve(rhythm: Rhythm, max_canons: CanonLimit?) -> Verdict {
+// Lists the canons in which a voice enters on each named beat. With none named, that's all of them.
+pub fn solve(rhythm: Rhythm, named: [Int], max_canons: CanonLimit?) -> Verdict {
+  proved require are_rising(rhythm.cycle, named)
   claim fails == (Findings.factors failed OutputLost or Findings.canon failed OutputLost)
 
   // Each beat is struck by exactly one voice, and no canon is a rotation of an earlier one.
@@ -62,7 +65,7 @@ pub fn solve(rhythm: Rhythm, max_canons: CanonLimit?) -> Verdict {
   // A search that finishes has missed nothing.
   claim if succeeds and result is :all_listed(_) {
     every target: List<u8> {
-      if is_canon(rhythm, target) {
+      if fits(rhythm, named, target) {
         any Findings.canon(_, shown) returned _ { is_rotation(target, shown) }
       }
     }
@@ -86,7 +89,7 @@ pub fn solve(rhythm: Rhythm, max_canons: CanonLimit?) -> Verdict {
   claim if succeeds and result is :enough(total) | :enough_maybe_all(total) { max_canons == total }
   claim if succeeds and result is :enough(_) {
     any another: List<u8> {
-      is_canon(rhythm, another)
+      fits(rhythm, named, another)
         and every Findings.canon(_, shown) returned _ { not is_rotation(shown, another) }
     }
   }
@@ -97,7 +100,7 @@ pub fn solve(rhythm: Rhythm, max_canons: CanonLimit?) -> Verdict {
   (dividing, others) = sort_pieces(rhythm) else return :out_of_time(0)
   Findings.factors(dividing, others)
   if find_obstacle(rhythm, dividing) is some(obstacle) { return :obstructed(obstacle) }
-  list_canons(rhythm, Guide(rhythm, dividing), max_canons)
+  list_canons(rhythm, dividing, named, max_canons)
 }
 
 // Returns the canon that `solve` lists first, or none if the rhythm is impossible.
@@ -174,9 +177,15 @@ fn find_clashes(rhythm: Rhythm) -> Clashes? {
   clashes
 }
 
-fn list_canons(rhythm: Rhythm, guide: Guide, max_canons: CanonLimit?) -> Verdict {
+fn list_canons(rhythm: Rhythm, dividing: [Int], named: [Int], max_canons: CanonLimit?) -> Verdict {
+  proved require are_rising(rhythm.cycle, named)
+
   clashes = find_clashes(rhythm) else return :out_of_time(0)
-  var search = Search(clashes, guide, [0]), catalog = Catalog(), count = 0
+
+  // Any canon can be rotated to have a voice on beat 0.
+  fixed: List<Int> = if named.is_empty() { [0] } else { copy named }
+  var search = Search(clashes, Guide(rhythm, dividing, fixed[0]), fixed)
+  var catalog = Catalog(named), count = 0
   while not Timer.is_up() {
     invariant identical(search.rhythm(), rhythm)
     invariant not (Timer.is_up() returned true)
@@ -189,16 +198,22 @@ fn list_canons(rhythm: Rhythm, guide: Guide, max_canons: CanonLimit?) -> Verdict
     }
 
     invariant every target: List<u8> {
-      if is_canon(rhythm, target) and target[0] == hit {
-        search.is_ahead(target) or catalog.covers(target)
-      }
+      if fits(rhythm, fixed, target) { search.is_ahead(target) or catalog.covers(target) }
     }
 
     match search.step() {
       :searching => {}
       :finished => {
-        proof starting_on_zero_is_enough(rhythm, catalog)
-        return if count == 0 { :nothing_fits } else { :all_listed(count) }
+        prove if named.is_empty() {
+          every target: List<u8> {
+            if is_canon(rhythm, target) { catalog.covers(target) }
+          }
+        } by {
+          starting_on_zero_is_enough(rhythm, catalog)
+        }
+
+        if count > 0 { return :all_listed(count) }
+        return if named.is_empty() { :nothing_fits } else { :entries_ruled_out(named) }
       }
       :found(found) => if catalog.add(found) is some(added) {
         proof rotating_keeps_a_canon(rhythm, found, added)

@@ -16,10 +16,11 @@ fn run(
   rhythm: Rhythm,
   max_canons: CanonLimit? = none,
   looks: Int = Int.max_value(),
+  named: [Int] = [],
 ) -> (Verdict, List<List<Int>>) {
   var collector = Collector {}
   verdict = with Timer = Countdown { looks_left: looks }, Findings = edit collector {
-    solve(rhythm, max_canons)
+    solve(rhythm, named, max_canons)
   }
 
   (verdict, collector.canons.sorted())
@@ -60,13 +61,54 @@ test "every limit lists just that many, for every rhythm in a short cycle" {
   }
 }
 
+// Tries every limit, too.
+fn expect_fitting_canons(cycle: Int, beats: [Int], named: [Int]) {
+  rhythm = Rhythm(cycle, beats)
+  canons = model.canons(cycle, beats, named)
+  (verdict, listed) = run(rhythm, named: named)
+  expect listed == canons
+  expect verdict
+    == if not canons.is_empty() {
+      :all_listed(canons.size)
+    } else if model.has_a_canon(cycle, beats) {
+      :entries_ruled_out(named)
+    } else {
+      run(rhythm).0
+    }
+
+  for most in 1..=canons.size {
+    (ending, some_listed) = run(rhythm, max_canons: most, named: named)
+    expect some_listed.size == most and some_listed.all(starts => canons.has(starts))
+    expect ending == if most < canons.size { :enough(most) } else { :all_listed(most) }
+  }
+}
+
+test "lists the canons that fit, for every rhythm and all named entries in a short cycle" {
+  cycle = each(1..=8)
+  for pattern in 1..(1 << cycle) {
+    for named in 1..(1 << cycle) {
+      expect_fitting_canons(cycle, model.beats_of(pattern), model.beats_of(named))
+    }
+  }
+}
+
+test "and for up to three named entries, with drawn rhythms in longer ones" (seed: Int) {
+  var rng = random.new(seed)
+  for cycle in [12, 16, 18] {
+    beats = drawn.rhythm_with_a_canon(edit rng, cycle)
+    var named = List.filled_by(cycle, beat => beat)
+    rng.shuffle(edit named)
+    for count in 1..=3 { expect_fitting_canons(cycle, beats, named[..count].sorted()) }
+  }
+}
+
 // Has the time run out at each moment in turn, and returns the first verdict that beats the timer.
-fn verdict_after_timeouts(rhythm: Rhythm) -> Verdict {
+fn verdict_after_timeouts(rhythm: Rhythm, named: [Int] = []) -> Verdict {
   var looks = 0
   loop {
-    (verdict, listed) = run(rhythm, looks: looks)
+    (verdict, listed) = run(rhythm, looks: looks, named: named)
     :out_of_time(count) = verdict else {
-      expect looks > 0 and (verdict, listed) == run(rhythm)
+      expect looks > 0 and (verdict, listed) == run(rhythm, named: named)
       return verdict
     }
 
@@ -88,13 +130,21 @@ test "running out of time at any moment gives no other verdict" {
   expect model.canons(60, left_to_the_search) == []
 }
 
+test "nor does it with named entries" {
+  expect verdict_after_timeouts(Rhythm(16, [0, 6, 10, 12]), [2, 7]) == :all_listed(1)
+  expect verdict_after_timeouts(Rhythm(12, [0, 1, 5]), [0, 2]) == :entries_ruled_out([0, 2])
+  expect verdict_after_timeouts(Rhythm(12, [0, 6]), [1, 7]) == :entries_ruled_out([1, 7])
+  expect verdict_after_timeouts(Rhythm(60, left_to_the_search), [9]) == :entries_ruled_out([9])
+}
+
 // This many looks at the timer leave half a millisecond for the work between each and the next.
 // test/first_canon.sh tries the real clock.
 const looks_in_a_second = 2000
 
-fn expect_prompt_canon(cycle: Int, beats: [Int]) {
-  (_, listed) = run(Rhythm(cycle, beats), max_canons: 1, looks: looks_in_a_second)
+fn expect_prompt_canon(cycle: Int, beats: [Int], named: [Int] = []) {
+  (_, listed) = run(Rhythm(cycle, beats), max_canons: 1, looks: looks_in_a_second, named: named)
   expect listed.size == 1 and model.is_canon(cycle, beats, listed[0])
+  expect named.all(beat => listed[0].has(beat))
 }
 
 test "in every cycle of up to 1,024 beats, a rhythm that has a canon gets one promptly" {
@@ -108,6 +158,12 @@ test "and so do many more, in the cycles that have the most factors" (seed: Int)
   for cycle in [256, 360, 512, 729, 840, 900, 1024] {
     expect_prompt_canon(cycle, drawn.rhythm_with_a_canon(edit rng, cycle))
   }
+}
+
+test "and so does one that has to fit one named entry" {
+  cycle = each(1..=1024)
+  var rng = random.new(-cycle)
+  expect_prompt_canon(cycle, drawn.rhythm_with_a_canon(edit rng, cycle), [rng.below(cycle)])
 }
 
 // This is Szabó's construction, which can't be grown from a shorter cycle as the drawn ones are. It
