@@ -3,23 +3,29 @@ import io
 import ./canon { has_no_canon, is_canon }
 import ./nearest { find_nearest }
 import ./report
-import ./rhythm { Cycle, Rhythm }
+import ./rhythm { Cycle, Rhythm, are_rising, sorted_beats }
 import ./solver { CanonLimit, Findings, OutputLost, Timer, Verdict, solve }
 
 // Finds the entries at which copies of a rhythm strike every beat of a cycle exactly once.
 data Options {
-  beats: List<Int>,         // the beats that the rhythm strikes, counted from 0
-  cycle: Cycle,             // how many beats the cycle has
+  beats: List<Int>,  // the beats that the rhythm strikes, counted from 0
+  cycle: Cycle,      // how many beats the cycle has
+  // list just the canons in which a voice enters on this beat (give it once for each voice that's
+  // already playing; with more than one, a first canon may take over a second)
+  named_entries: List<Int>,
   max_canons: CanonLimit?,  // stop after this many canons, or nearest rhythms
   // if no canon is possible, offer the nearest rhythms that have one, by dropping, adding or moving
   // the fewest strikes (in cycles of up to 1,024 beats)
   offers_nearest: Bool,
   time_limit: Duration = 10s,  // stop searching after this long, such as 500ms or 2m
-} where not offers_nearest or cycle <= 1024, "--nearest needs a cycle of at most 1,024 beats"
+}
+  where not offers_nearest or named_entries.is_empty(), "--enter can't be used with --nearest",
+    not offers_nearest or cycle <= 1024, "--nearest needs a cycle of at most 1,024 beats"
 
 Options is cli.Cli {
   beats as "BEAT",
   cycle as "-c --cycle LENGTH",
+  named_entries as "-e --enter BEAT",
   max_canons as "-m --max COUNT",
   offers_nearest as "-n --nearest",
   time_limit as "-t --time-limit TIME"
@@ -61,13 +67,15 @@ fn exit_code(verdict: Verdict) -> u8 {
   }
 }
 
-fn solve_and_print(rhythm: Rhythm, options: Options) -> Verdict {
-  Console.print(report.heading(rhythm))
+fn solve_and_print(rhythm: Rhythm, named: [Int], options: Options) -> Verdict {
+  proved require are_rising(rhythm.cycle, named)
+
+  Console.print(report.heading(rhythm, named))
   flush()
 
   deadline = Deadline { started: Clock.monotonic(), limit: options.time_limit }
   verdict = with Timer = deadline, Findings = Printer { rhythm } {
-    solve(rhythm, [], options.max_canons)
+    solve(rhythm, named, options.max_canons)
   }
 
   Console.print("\n{report.conclusion(rhythm, verdict)}")
@@ -154,7 +162,11 @@ fn main() -> u8 {
     return cli.report(cli.invalid("interlock", "{mistake}"))
   }
 
-  verdict = solve_and_print(rhythm, options) catch lost {
+  named = sorted_beats(options.cycle, options.named_entries) catch mistake {
+    return cli.report(cli.invalid("interlock", "--enter: {mistake}"))
+  }
+
+  verdict = solve_and_print(rhythm, named, options) catch lost {
     return io.report(101, "interlock: output was lost: {lost.reason}")
   }
 

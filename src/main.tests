@@ -242,6 +242,8 @@ const runs_of_each_kind: List<Text> = [
   "-c 60 {List.filled_by(15, beat => "{beat} {beat + 17}").join(" ")}",
   "-c 12 0 6 -t 0s",
   "-c 64 0 32 -t 50ms",
+  "-c 12 -e 1 -e 2 0 6",
+  "-c 12 -e 0 -e 2 0 1 5",
   "-c 8 -n 0 3 6",
   "-c 7 -n 0 2 4",
   "-c 16 -n 0 3 6 10 -t 20ms",
@@ -470,4 +472,155 @@ test "one time limit covers the verdict and the offers, and the exit code stays 
     expect arguments.contains("-t {Clock.monotonic() - before - 2ms} ")
     expect Stdout.out.ends_with("\n\n{ending} a longer --time-limit.\n")
   }
+}
+
+fn expect_output(arguments: Str, exit_code: u8, output: Str) {
+  expect run_command(arguments) == CommandResult { exit_code, stdout: "{output}\n" }
+}
+
+test "--enter lists the canons that fit around the named voices" with scenarios {
+  with_tool(() => {
+    expect_output("--cycle 16 --enter 7 --enter 2 0 6 10 12", 0, """
+      Rhythm:      0 6 10 12 in a cycle of 16
+      Polynomial:  1 + x^6 + x^10 + x^12
+      Must enter:  2 7
+      Cyclotomic factors of x^16 - 1, apart from Φ1:
+        that divide it:  Φ4 Φ8
+        that don't:      Φ2 Φ16
+
+      Canon 1: enter on 2 7 10 15
+            0         10
+            0123456789012345
+         2  ..x.....x...x.x.
+         7  .x.x...x.....x..
+        10  x...x.x...x.....
+        15  .....x...x.x...x
+
+      That's the only canon, apart from its rotations.
+      """)
+    expect_output("--cycle 12 -e 1 0 1 5", 0, """
+      Rhythm:      0 1 5 in a cycle of 12
+      Polynomial:  1 + x + x^5
+      Must enter:  1
+      Cyclotomic factors of x^12 - 1, apart from Φ1:
+        that divide it:  Φ3
+        that don't:      Φ2 Φ4 Φ6 Φ12
+
+      Canon 1: enter on 1 4 7 10
+            0         10
+            012345678901
+         1  .xx...x.....
+         4  ....xx...x..
+         7  x......xx...
+        10  ...x......xx
+
+      That's the only canon, apart from its rotations.
+      """)
+    expect_output("--cycle 72 --max 1 -e 3 -e 4 -e 8 -e 9 -e 15 0 8 16 18 26 34", 0, """
+      Rhythm:      0 8 16 18 26 34 in a cycle of 72
+      Polynomial:  1 + x^8 + x^16 + x^18 + x^26 + x^34
+      Must enter:  3 4 8 9 15
+      Cyclotomic factors of x^72 - 1, apart from Φ1:
+        that divide it:  Φ3 Φ4 Φ6 Φ12 Φ24 Φ36
+        that don't:      Φ2 Φ8 Φ9 Φ18 Φ72
+
+      Canon 1: enter on 3 4 8 9 15 28 32 39 45 51 52 56
+            0         10        20        30        40        50        60        70
+            012345678901234567890123456789012345678901234567890123456789012345678901
+         3  ...x.......x.......x.x.......x.......x..................................
+         4  ....x.......x.......x.x.......x.......x.................................
+         8  ........x.......x.......x.x.......x.......x.............................
+         9  .........x.......x.......x.x.......x.......x............................
+        15  ...............x.......x.......x.x.......x.......x......................
+        28  ............................x.......x.......x.x.......x.......x.........
+        32  ................................x.......x.......x.x.......x.......x.....
+        39  .x.....................................x.......x.......x.x.......x......
+        45  .......x.....................................x.......x.......x.x.......x
+        51  .....x.......x.....................................x.......x.......x.x..
+        52  ......x.......x.....................................x.......x.......x.x.
+        56  x.x.......x.......x.....................................x.......x.......
+
+      That's the only canon, apart from its rotations.
+      """)
+  })
+}
+
+test "--enter says if no canon has its entries" with scenarios {
+  with_tool(() => {
+    expect_output("--cycle 12 --enter 0 --enter 2 0 1 5", 1, """
+      Rhythm:      0 1 5 in a cycle of 12
+      Polynomial:  1 + x + x^5
+      Must enter:  0 2
+      Cyclotomic factors of x^12 - 1, apart from Φ1:
+        that divide it:  Φ3
+        that don't:      Φ2 Φ4 Φ6 Φ12
+
+      No canon has these entries: 0 2.
+      """)
+    expect_output("--cycle 256 --enter 131 --enter 3 0 128", 1, """
+      Rhythm:      0 128 in a cycle of 256
+      Polynomial:  1 + x^128
+      Must enter:  3 131
+      Cyclotomic factors of x^256 - 1, apart from Φ1:
+        that divide it:  Φ256
+        that don't:      Φ2 Φ4 Φ8 Φ16 Φ32 Φ64 Φ128
+
+      No canon has these entries: 3 131.
+      """)
+  })
+}
+
+test "--enter leaves a verdict from the factors as it is" with scenarios {
+  with_tool(() => {
+    expect_output("--cycle 12 --enter 4 0 1 3", 1, """
+      Rhythm:      0 1 3 in a cycle of 12
+      Polynomial:  1 + x + x^3
+      Must enter:  4
+      Cyclotomic factors of x^12 - 1, apart from Φ1:
+        that divide it:  none
+        that don't:      Φ2 Φ3 Φ4 Φ6 Φ12
+
+      No canon is possible in a cycle of 12.
+      The rhythm's polynomial isn't divisible by Φ3, so the entries' has to be.
+      That takes a multiple of 3 voices, but the cycle has room for exactly 4.
+      """)
+  })
+}
+
+test "--max and the last line count only the canons that fit" with scenarios {
+  with_tool(() => {
+    expect_ending("-c 8 -e 1 -e 2 0 4", 0, "That's all 2 canons, apart from their rotations.")
+    expect_ending("-c 8 -e 1 -e 2 -m 1 0 4", 0, "Stopped after 1 canon, as asked. There are more.")
+    expect_ending(
+      "-c 8 -e 1 -e 2 -e 3 -m 1 0 4",
+      0,
+      "That's the only canon, apart from its rotations.",
+    )
+    expect_ending(
+      "-c 12 -e 0 -e 2 -t 0s 0 1 5",
+      3,
+      "Time ran out before a canon was found. There may be one: try a longer --time-limit.",
+    )
+  })
+}
+
+test "--enter 0 adds its line to the heading, and changes nothing else" with scenarios {
+  arguments = each("-c 1 0", "-c 12 0 6", "-c 12 0 6 -m 2", "-c 8 0 3 6", "-c 72 0 8 16 18 26 34")
+  with_tool(() => {
+    plain = run_command(arguments)
+    stdout = plain.stdout.replace("\nCyclotomic", "\nMust enter:  0\nCyclotomic")
+    expect run_command("--enter 0 {arguments}") == CommandResult { ..plain, stdout }
+  })
+}
+
+test "--enter is refused outside the cycle, twice on one beat, or with --nearest" with scenarios {
+  with_tool(() => {
+    outside = "is outside the cycle, which runs from 0 to 11"
+    expect_refusal("--cycle 12 --enter 12 0 1 5", "--enter: beat 12 {outside}")
+    expect_refusal("-c 12 -e 3 -e -1 0 1 5", "--enter: beat -1 {outside}")
+    expect_refusal("-c 12 -e 3 -e 0 -e 3 0 1 5", "--enter: beat 3 is given twice")
+    expect_refusal("--cycle 8 --nearest --enter 0 0 3 6", "--enter can't be used with --nearest")
+    expect_refusal("-c 2048 -n -e 0 0 3 6", "--enter can't be used with --nearest")
+    expect run_command("--help").stdout.contains("-e, --enter BEAT")
+  })
 }

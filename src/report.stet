@@ -18,11 +18,12 @@ fn power_of_x(exponent: Int) -> Text {
 
 fn spaced(numbers: [Int]) -> Text { numbers.map(number => "{number}").join(" ") }
 
-pub fn heading(rhythm: Rhythm) -> Text {
-  """
+pub fn heading(rhythm: Rhythm, named: [Int]) -> Text {
+  lines = """
     Rhythm:      {spaced(rhythm.beats)} in a cycle of {rhythm.cycle}
     Polynomial:  {rhythm.beats.map(power_of_x).join(" + ")}
     """
+  if named.is_empty() { lines } else { "{lines}\nMust enter:  {spaced(named)}" }
 }
 
 fn pieces(orders: [Int]) -> Text {

@@ -39,14 +39,22 @@ pub fn Rhythm.new(cycle: Cycle, struck: [Int]) -> Rhythm {
       and struck.all_distinct(beat => beat)
       and every beat in struck { 0 <= beat < cycle })
 
-  beats = struck.sorted()
-  if beats.is_empty() { fail Mistake.no_beats }
+  if struck.is_empty() { fail Mistake.no_beats }
+  Rhythm { cycle, beats: sorted_beats(cycle, struck) }
+}
+
+// Sorts beats that the user gave, and refuses one that's outside the cycle or repeated.
+pub fn sorted_beats(cycle: Cycle, given: [Int]) -> List<Int> {
+  claim if succeeds { result == given.sorted() and are_rising(cycle, result) }
+  claim succeeds == (given.all_distinct(beat => beat) and every beat in given { 0 <= beat < cycle })
+
+  beats = given.sorted()
   for i, beat in beats {
     if not 0 <= beat < cycle { fail Mistake.outside(beat, cycle) }
     if i > 0 and beats[i - 1] == beat { fail Mistake.repeated(beat) }
   }
 
-  Rhythm { cycle, beats }
+  beats
 }
 
 // For beats that the program has chosen itself, which need no sorting or checking.
