@@ -9,7 +9,7 @@ import ./guide { Guide }
 import ./obstacles { Obstacle, find_obstacle, lists_pieces }
 import ./polynomial { Polynomial }
 import ./primes { divisors }
-import ./rhythm { Rhythm, are_rising }
+import ./rhythm { Rhythm, are_rising, beat_after }
 import ./search { Search }
 import ./theory/cyclotomic { has_piece }
 
@@ -100,6 +100,9 @@ pub fn solve(rhythm: Rhythm, named: [Int], max_canons: CanonLimit?) -> Verdict {
   (dividing, others) = sort_pieces(rhythm) else return :out_of_time(0)
   Findings.factors(dividing, others)
   if find_obstacle(rhythm, dividing) is some(obstacle) { return :obstructed(obstacle) }
+
+  collides = has_collision(rhythm, named) else return :out_of_time(0)
+  if collides { return :entries_ruled_out(named) }
   list_canons(rhythm, dividing, named, max_canons)
 }
 
@@ -161,6 +164,21 @@ fn sort_pieces(rhythm: Rhythm) -> (List<Int>, List<Int>)? {
   }
 
   (dividing, others)
+}
+
+// Says whether two of the named voices strike some beat together, unless time runs out. The search
+// would find that too, but only once it had compared every two strikes and laid out the whole
+// cycle.
+fn has_collision(rhythm: Rhythm, named: [Int]) -> Bool? {
+  var struck = Set<Int>()
+  for entry in named {
+    if Timer.is_up() { return none }
+    for beat in rhythm.beats {
+      if not struck.add(beat_after(entry, beat, rhythm.cycle)) { return true }
+    }
+  }
+
+  false
 }
 
 // Returns none if time runs out.

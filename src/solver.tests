@@ -137,6 +137,20 @@ test "nor does it with named entries" {
   expect verdict_after_timeouts(Rhythm(60, left_to_the_search), [9]) == :entries_ruled_out([9])
 }
 
+test "voices that collide are found with no search, for every rhythm in a short cycle" {
+  cycle = each(1..=8)
+  for pattern in 1..(1 << cycle) {
+    beats = model.beats_of(pattern)
+    for named_pattern in 0..(1 << cycle) {
+      named = model.beats_of(named_pattern)
+      struck = named.flat_map(entry => beats.map(beat => (entry + beat) % cycle))
+      with Timer = Countdown { looks_left: named.size } {
+        expect has_collision(Rhythm(cycle, beats), named) == (Set.of(struck).size < struck.size)
+      }
+    }
+  }
+}
+
 // This many looks at the timer leave half a millisecond for the work between each and the next.
 // test/first_canon.sh tries the real clock.
 const looks_in_a_second = 2000

@@ -16,7 +16,7 @@ first_grid_is_a_canon() {
 
 # The arguments are a cycle and its struck beats. No first grid goes past line 1,100.
 expect_prompt_canon() {
-  for option in --max=1 --time-limit=10s; do
+  for option in --max=1 --time-limit=10s --enter=203; do
     timeout 1 "$PROGRAM" $option --cycle "$@" | head -n 1100 > out
     if ! first_grid_is_a_canon "$1" < out; then
       echo "$option --cycle $*: expected a canon within a second"
