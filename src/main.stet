@@ -1,6 +1,7 @@
 import cli
 import io
-import ./canon { has_no_canon, is_canon }
+import ./canon { has_no_canon, is_canon, no_canon_fits }
+import ./entries { has_entries }
 import ./nearest { find_nearest }
 import ./report
 import ./rhythm { Cycle, Rhythm, are_rising, sorted_beats }
@@ -95,21 +96,31 @@ spec fn is_nearest_asked_for() -> Bool {
   any cli.read<Options>(_, _, _, _, _) returned asked { asked.offers_nearest }
 }
 
+spec fn are_entries_valid() -> Bool {
+  any cli.read<Options>(_, _, _, _, _) returned asked {
+    asked.named_entries.all_distinct(beat => beat)
+      and every beat in asked.named_entries { 0 <= beat < asked.cycle }
+  }
+}
+
 fn main() -> u8 {
-  // Any valid rhythm is solved, just as it was given.
+  // Any valid rhythm with valid entries is solved, just as it was given.
   claim cli.read called
   claim after cli.read<Options>(_, _, _, _, _) returned asked {
     Rhythm.new(asked.cycle, asked.beats) called
   }
 
   claim after Rhythm.new(_, _) returned _ {
-    Stdout.flush() returned :failed(_) or (solve called and report.conclusion called)
+    not are_entries_valid()
+      or Stdout.flush() returned :failed(_)
+      or (solve called and report.conclusion called)
   }
 
-  claim before solve(given, _, most) {
+  claim before solve(given, kept, most) {
     any cli.read<Options>(_, _, _, _, _) returned asked {
       given.cycle == asked.cycle
         and given.beats == asked.beats.sorted()
+        and kept == asked.named_entries.sorted()
         and most == asked.max_canons
     }
   }
@@ -119,14 +130,26 @@ fn main() -> u8 {
     Rhythm.new(_, _) returned drawn and is_canon(drawn, entries)
   }
 
+  // It has a voice entering on each beat that was named.
+  claim before report.print_grid(_, _, entries) {
+    any cli.read<Options>(_, _, _, _, _) returned asked {
+      has_entries(entries, asked.named_entries)
+    }
+  }
+
   // The exit code and the last words follow the verdict.
   claim if result != 101 {
-    (result == 1) == (solve returned :obstructed(_) or solve returned :nothing_fits)
+    (result == 1)
+        == (solve returned :obstructed(_)
+          or solve returned :nothing_fits
+          or solve returned :entries_ruled_out(_))
       and (result == 3) == (solve returned :out_of_time(_))
   }
 
   claim if result == 1 {
-    any solve(given, _, _) returned _ { has_no_canon(given) }
+    any solve(given, kept, _) returned said {
+      if said is :entries_ruled_out(_) { no_canon_fits(given, kept) } else { has_no_canon(given) }
+    }
   }
 
   claim before report.conclusion(shown, said) { solve(shown, _, _) returned said }

@@ -141,6 +141,7 @@ fn explanation(rhythm: Rhythm, obstacle: Obstacle) -> Text {
 
 pub fn conclusion(rhythm: Rhythm, verdict: Verdict) -> Text {
   claim result.starts_with("No canon is possible") == (verdict is :obstructed(_) | :nothing_fits)
+  claim result.starts_with("No canon has") == (verdict is :entries_ruled_out(_))
 
   impossible = "No canon is possible in a cycle of {rhythm.cycle}."
   match verdict {

@@ -200,6 +200,10 @@ fn Search.backtrack(edit self) {
 fn Search.choose(edit self, choice: Choice) {
   require 0 <= choice.entry < @board.rhythm.cycle
   require not choice.enters or @board.blockers[choice.entry] == 0
+  proved require if @fixed.get(@choices.size) is some(entry) {
+    choice.enters and choice.entry == entry
+  }
+
   claim identical(@rhythm(), (old self).rhythm()) and @choices == old @choices + [choice]
 
   prove every made in @choices {

@@ -2,14 +2,15 @@
 part proofs/solver
 
 import system { FsError }
+import ./board { collide }
 import ./canon { fits, has_no_canon, is_canon, no_canon_fits, rotating_keeps_a_canon }
 import ./clashes { Clashes }
-import ./entries { Catalog, earliest_rotation, hit, is_rotation }
+import ./entries { Catalog, earliest_rotation, has_entries, hit, is_rotation }
 import ./guide { Guide }
 import ./obstacles { Obstacle, find_obstacle, lists_pieces }
 import ./polynomial { Polynomial }
 import ./primes { divisors }
-import ./rhythm { Rhythm, are_rising, beat_after }
+import ./rhythm { Rhythm, are_rising, beat_after, steps_between }
 import ./search { Search }
 import ./theory/cyclotomic { has_piece }
 
@@ -47,6 +48,17 @@ pub fn solve(rhythm: Rhythm, named: [Int], max_canons: CanonLimit?) -> Verdict {
   claim before Findings.canon(_, shown) {
     every Findings.canon(_, earlier) returned _ { not is_rotation(earlier, shown) }
   }
+
+  // Every canon has the named entries, and they're only ruled out if no canon has them.
+  claim before Findings.canon(_, shown) { has_entries(shown, named) }
+  claim if succeeds and result is :entries_ruled_out(said) {
+    said == named and not named.is_empty() and no_canon_fits(rhythm, named)
+  }
+
+  claim if succeeds and result is :nothing_fits { named.is_empty() }
+
+  // Named voices that collide get no search.
+  claim if any_collide(rhythm, named) { list_canons never called }
 
   // Each piece of x^n - 1 apart from Φ1 is in the right list, and nothing else is in either.
   claim before Findings.factors(shown_dividing, shown_others) {
@@ -120,6 +132,7 @@ pub fn first_canon(rhythm: Rhythm) -> List<u8>? {
   var search = Search(clashes, Guide(rhythm, dividing), [0])
   while not Timer.is_up() {
     invariant identical(search.rhythm(), rhythm)
+    invariant search.fixed == [0]
     invariant not (Timer.is_up() returned true)
     invariant every target: List<u8> {
       if is_canon(rhythm, target) and target[0] == hit { search.is_ahead(target) }
@@ -166,15 +179,36 @@ fn sort_pieces(rhythm: Rhythm) -> (List<Int>, List<Int>)? {
   (dividing, others)
 }
 
+spec fn any_collide(rhythm: Rhythm, named: [Int]) -> Bool {
+  any i in 0..named.size {
+    any j in 0..i { collide(rhythm, named[j], named[i]) }
+  }
+}
+
 // Says whether two of the named voices strike some beat together, unless time runs out. The search
-// would find that too, but only once it had compared every two strikes and laid out the whole
-// cycle.
+// would find that too, but only after it had compared every two strikes and laid out the cycle.
 fn has_collision(rhythm: Rhythm, named: [Int]) -> Bool? {
+  proved require are_rising(rhythm.cycle, named)
+  claim (result is none) == (Timer.is_up() returned true)
+  claim if result is some(collides) { collides == any_collide(rhythm, named) }
+
   var struck = Set<Int>()
-  for entry in named {
+  for done, entry in named {
+    invariant not (Timer.is_up() returned true)
+    invariant not any_collide(rhythm, named[..done])
+    invariant every beat in 0..rhythm.cycle {
+      struck.has(beat) == any j in 0..done { rhythm.strikes(named[j], beat) }
+    }
+
     if Timer.is_up() { return none }
-    for beat in rhythm.beats {
-      if not struck.add(beat_after(entry, beat, rhythm.cycle)) { return true }
+    for i, steps in rhythm.beats {
+      invariant every beat in 0..rhythm.cycle {
+        earlier = any j in 0..done { rhythm.strikes(named[j], beat) }
+        own = rhythm.beats[..i].has(steps_between(entry, beat, rhythm.cycle))
+        struck.has(beat) == (earlier or own) and not (earlier and own)
+      }
+
+      if not struck.add(beat_after(entry, steps, rhythm.cycle)) { return true }
     }
   }
 
@@ -207,6 +241,7 @@ fn list_canons(rhythm: Rhythm, dividing: [Int], named: [Int], max_canons: CanonL
   while not Timer.is_up() {
     invariant identical(search.rhythm(), rhythm)
     invariant not (Timer.is_up() returned true)
+    invariant search.fixed == fixed and catalog.named == named
     invariant count == catalog.listed.size
     invariant count == Findings.canon.calls.size
     invariant if max_canons is some(most) { count <= most }
@@ -222,12 +257,8 @@ fn list_canons(rhythm: Rhythm, dividing: [Int], named: [Int], max_canons: CanonL
     match search.step() {
       :searching => {}
       :finished => {
-        prove if named.is_empty() {
-          every target: List<u8> {
-            if is_canon(rhythm, target) { catalog.covers(target) }
-          }
-        } by {
-          starting_on_zero_is_enough(rhythm, catalog)
+        if named.is_empty() {
+          proof starting_on_zero_is_enough(rhythm, catalog)
         }
 
         if count > 0 { return :all_listed(count) }

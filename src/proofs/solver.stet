@@ -1,4 +1,5 @@
-// The search only looks for canons with a voice on beat 0, and every canon is a rotation of one.
+// With no entry named, the search only looks for canons with a voice on beat 0, and every canon is
+// a rotation of one.
 part of solver
 
 proof fn starting_on_zero_is_enough(rhythm: Rhythm, catalog: Catalog) {
