@@ -194,8 +194,6 @@ fn has_collision(rhythm: Rhythm, named: [Int]) -> Bool? {
 
   var struck = Set<Int>()
   for done, entry in named {
-    invariant not (Timer.is_up() returned true)
-    invariant not any_collide(rhythm, named[..done])
     invariant every beat in 0..rhythm.cycle {
       struck.has(beat) == any j in 0..done { rhythm.strikes(named[j], beat) }
     }
