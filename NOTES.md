@@ -32,8 +32,8 @@
 - Beats may be given in any order. A beat that's given twice is refused, and so is an empty rhythm.
 - A beat outside the cycle is refused, and not wrapped.
 - A rhythm that doesn't strike beat 0 keeps its opening rest, and an entry is where that rest begins.
-- A canon is shown in the rotation whose entries come earliest, of those that fit any `--enter`
-  beats. So without that option, one voice always enters on beat 0.
+- Without `--enter`, a canon is shown in the rotation whose entries come earliest, so one voice always
+  enters on beat 0.
 - A mirror image counts as another canon, unless it's also a rotation.
 - The factors and the canons are printed as they're found, even into a pipe or a file. Canons come
   in an order that's the same on every run.

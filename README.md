@@ -37,7 +37,7 @@ canons, neither the rhythm nor the entries repeat within the cycle.
 
 In a cycle of up to 1,024 beats, a rhythm that has a canon gets its first within a second, since the
 search starts with entries that it works out from the factors. There's no such promise for later
-canons, or for a first one in a longer cycle.
+canons, or for a first one in a longer cycle or with more than one `--enter`.
 
 Some rhythms have millions of canons, so `--max 5` stops after five. The search stops after ten
 seconds, or as `--time-limit 2m` says.
@@ -49,11 +49,50 @@ and a long list or a huge cycle can take gigabytes.
 | Exit code | Meaning |
 |-|-|
 | 0 | Every canon was listed, or as many as `--max` asked for |
-| 1 | No canon is possible in this cycle |
+| 1 | No canon is possible in this cycle, or none has the entries that you named |
 | 2 | The command line has a mistake |
 | 3 | Time ran out first, so there may be canons that weren't listed |
 | 101 | Output was lost, as on a full disk |
 | 102 | Memory ran out |
+
+## When some voices are already playing
+Give `--enter BEAT`, or `-e BEAT`, once for each of them, in any order. Just the canons in which a
+voice enters on every such beat are listed, each with all of its voices, yours included.
+
+    $ out/interlock --cycle 16 --enter 7 --enter 2 0 6 10 12
+    Rhythm:      0 6 10 12 in a cycle of 16
+    Polynomial:  1 + x^6 + x^10 + x^12
+    Must enter:  2 7
+    Cyclotomic factors of x^16 - 1, apart from Φ1:
+      that divide it:  Φ4 Φ8
+      that don't:      Φ2 Φ16
+
+    Canon 1: enter on 2 7 10 15
+          0         10
+          0123456789012345
+       2  ..x.....x...x.x.
+       7  .x.x...x.....x..
+      10  x...x.x...x.....
+      15  .....x...x.x...x
+
+    That's the only canon, apart from its rotations.
+
+No voice has to enter on beat 0 unless you name it. If several rotations of a canon fit, it's listed
+once, in the one whose entries come earliest. `--max` and the last line count only the canons that
+fit. With more than one `--enter`, a first canon needn't come within a second, and the search can use
+up the time.
+
+A rhythm that's ruled out by its strikes or its factors gets its usual verdict. Otherwise, if no canon
+fits, the exit code is 1 and the verdict is one line.
+
+    $ out/interlock --cycle 12 -e 0 -e 2 0 1 5 | tail -n 1
+    No canon has these entries: 0 2.
+
+If your own voices collide, that comes at once, with no search. The check goes through each of their
+strikes, so it only takes seconds, or uses up the time, if they have tens of millions between them.
+
+An entry outside the cycle is refused, and so are one that's given twice and `--enter` with
+`--nearest`.
 
 ## When a rhythm is impossible
 With `--nearest`, or `-n`, the verdict is followed by every rhythm that has a canon and takes the
@@ -91,13 +130,16 @@ src/canon.stet defines a canon.
 
 Of `solve`, in src/solver.stet:
 - In every canon that's listed, each beat of the cycle is struck by exactly one voice.
+- Every canon that's listed has a voice entering on each beat that was named.
 - No canon in the list is a rotation of another.
 - A rhythm that's declared impossible has no canon, whether that's by its number of strikes, by its
   factors or by a full search.
-- Once the timer says that time is up, the verdict is never "impossible" or "complete".
-- If the list is called complete, every canon is in it, in one of its rotations.
+- If it says that no canon has the named entries, none does. If those voices collide, no search starts.
+- Once the timer says that time is up, the verdict is never "impossible", "no canon has these
+  entries" or "complete".
+- If the list is called complete, every canon with the named entries is in it, in one of its rotations.
 - No more canons are listed than `--max` allows, and the verdict says that there are more only if
-  there are. Time is never blamed once that many have been listed.
+  another has the named entries. Time is never blamed once that many have been listed.
 - Each cyclotomic factor of the cycle, apart from Φ1, is in the right one of the two lists, and
   nothing else is in either. Here "divides" means the remainder test that's defined in
   src/theory/cyclotomic.stet. That it agrees with long division is only tested, and the proof of
@@ -114,15 +156,17 @@ only one has, or those that only the other has, whichever are more.
 - A prime cycle is always said to have nothing to offer, and that's never said of one that has.
 
 Of the search, in src/search.stet:
-- If the entries that it's given to try first are a canon, it tries no others and takes no voice
-  back until it has found that canon. That they are one, and how long it takes, are only tested.
+- If the entries that it's given to try first are a canon, and include those that it has to keep, it
+  tries no others and takes no voice back until it has found that canon. That they are one, and how
+  long it takes, are only tested.
 
 Of the command, in src/main.stet and src/report.stet:
 - The rhythm that's solved is the one that was read from the command line, and every grid is a
-  canon of that rhythm.
+  canon of that rhythm, with a voice entering on each `--enter` beat.
 - The verdict is printed last, apart from any offers, and begins "No canon is possible" just when
-  `solve` declares that. Unless output was lost, the exit code is 1 just then, and 3 just when `solve`
-  ran out of time before `--max` was met.
+  `solve` declares that. It begins "No canon has" just when `solve` rules out the `--enter` beats.
+  Unless output was lost, the exit code is 1 just in those two cases, and 3 just when `solve` ran out
+  of time before `--max` was met.
 - Unless output was lost, offers are looked for just when `--nearest` is given and the rhythm is
   impossible, and only once that verdict is printed. Each one that `find_nearest` returns gets a line
   that marks just its strikes. The last line begins "That's" just when the list is complete.
@@ -142,12 +186,16 @@ T2 are Coven and Meyerowitz's two conditions.
   that it should. The second is compared with brute force for every rhythm in cycles of up to 14
   beats, and for six strikes in 24.
 - That a first canon comes within a second, in up to 1,024 beats. That's tested by counting steps, on
-  drawn rhythms in every such cycle, and on the real clock, with 1 to 1,024 strikes. That the entries
-  from the factors are a canon whenever there is one rests on published theorems, which
-  src/guide.stet names. They aren't proved here, and no verdict depends on them.
+  drawn rhythms in every such cycle, and on the real clock, with 1 to 1,024 strikes. Both are tried
+  with one `--enter` and with none. That the entries from the factors are a canon whenever there is
+  one rests on published theorems, which src/guide.stet names. They aren't proved here, and no
+  verdict depends on them.
 - That a search stops at its time limit, which is ten seconds by default. That's tested exactly on a
   fake clock, and to within three seconds on the real one, with up to 50,000 strikes or a billion
   beats.
+- That a canon with named entries is shown in its earliest rotation that fits, and that a verdict from
+  the strikes or the factors comes before one on the entries. Both are tried for every rhythm and all
+  entries in cycles of up to 8 beats. That a collision is reported at once is tested on the real clock.
 - That the offers are in order, that `--max` keeps the first of them, and that their count of changes
   is the fewest drops, adds and moves. They're compared with a model that makes those changes one at a
   time, for every rhythm in cycles of up to 10 beats, and for drawn ones in up to 16.
