@@ -125,55 +125,68 @@ were found are still listed, and none takes more changes than it has to. Sorting
 comes after the limit, and takes about half a second for half a million.
 
 ## What's proved
-These hold for every rhythm and cycle, unless the command crashes, as it does if memory runs out.
-src/canon.stet defines a canon.
+These hold for every rhythm and cycle, unless the command crashes, as it does if memory runs out. They
+share three gaps, where there are only tests:
+- **Getting an answer.** It's proved that an answer is right, but not that one comes. A run may end
+  with "Time ran out", and nothing is proved about how long it takes or how soon it stops.
+- **Reading what you type.** The proofs start from the beats, cycle and options as they were read.
+- **Putting the answer in words.** The proofs cover what the command decides, and just the parts of
+  the output that "What's printed" names below. The rest is only tested: the numbers after "enter on",
+  the lists of factors, the counts, and closing lines such as "That's all 36 canons".
 
-Of `solve`, in src/solver.stet:
+### Canons
 - In every canon that's listed, each beat of the cycle is struck by exactly one voice.
-- Every canon that's listed has a voice entering on each beat that was named.
+- Every canon that's listed has a voice entering on each `--enter` beat.
 - No canon in the list is a rotation of another.
-- A rhythm that's declared impossible has no canon, whether that's by its number of strikes, by its
-  factors or by a full search.
-- If it says that no canon has the named entries, none does. If those voices collide, no search starts.
-- Once the timer says that time is up, the verdict is never "impossible", "no canon has these
-  entries" or "complete".
-- If the list is called complete, every canon with the named entries is in it, in one of its rotations.
-- No more canons are listed than `--max` allows, and the verdict says that there are more only if
-  another has the named entries. Time is never blamed once that many have been listed.
-- Each cyclotomic factor of the cycle, apart from Φ1, is in the right one of the two lists, and
-  nothing else is in either. Here "divides" means the remainder test that's defined in
-  src/theory/cyclotomic.stet. That it agrees with long division is only tested, and the proof of
-  "impossible" doesn't rest on that.
+- If the list is called complete, every canon that fits your `--enter` beats is in it, in one of its
+  rotations. Other rotations may fit too, and aren't shown.
+- No more are listed than `--max` allows. If you're told that there are more, another one fits.
 
-Of `find_nearest`, in src/nearest.stet. It counts the changes between two rhythms as the strikes that
-only one has, or those that only the other has, whichever are more.
-- With its entries, each offer strikes every beat exactly once. It has more than one strike and fewer
-  than every beat, is just as many changes away as is stated, and is listed once.
-- No rhythm that could be offered takes fewer changes, even if time runs out.
+### Verdicts
+- If your rhythm is declared impossible, it has no canon.
+- If you're told that no canon has your entries, none does.
+- A search that's stopped by the time limit never gives either verdict, or calls its list complete.
+- If your own voices collide, no search starts. That you're then told so is only tested.
+- Each cyclotomic factor of the cycle, apart from Φ1, is put in the right list, and nothing else is in
+  either. "Right" is by the command's own test of division. That this agrees with long division is
+  only tested, but no verdict's proof depends on it.
+
+### Offers from `--nearest`
+- Offers are looked for if you ask for them and your rhythm is impossible, and at no other time.
+- With its entries, each offer strikes every beat exactly once.
+- No offer is listed twice, and none is a single strike or every beat.
+- Each offer takes the stated number of changes, and no rhythm that could be offered takes fewer, even
+  if time runs out. The proof counts the strikes that you'd lose or those that you'd gain, whichever
+  are more. That this is the fewest drops, adds and moves is only tested.
 - If the list is called complete, no rhythm at that distance is missing.
-- No more are listed than `--max` allows. It says that there are more only if there are, and blames
-  time just when the timer has said that it's up.
-- A prime cycle is always said to have nothing to offer, and that's never said of one that has.
+- No more are listed than `--max` allows. If you're told that there are more, there are.
+- You're told that time ran out if it cut the search for offers short, and at no other time.
+- A cycle of prime length is always said to have nothing to offer. That's never said of a cycle that
+  has something.
 
-Of the search, in src/search.stet:
-- If the entries that it's given to try first are a canon, and include those that it has to keep, it
-  tries no others and takes no voice back until it has found that canon. That they are one, and how
-  long it takes, are only tested.
+### What's printed
+- Every grid shows a canon of your rhythm, with a voice entering on each `--enter` beat.
+- Below its title and ruler, a grid has one row for each voice, in order of entry, and nothing else.
+  The rows line up. Each is labeled with its entry, and marks just the beats that its voice strikes.
+- The verdict comes last, apart from any offers. It begins "No canon is possible" if the rhythm was
+  found impossible, and "No canon has" if your entries were ruled out. No other verdict begins so.
+- Each offer that's listed has a line whose pattern marks just its strikes. The line after the offers
+  begins "That's" if their list is complete, and not otherwise.
+- Each time the search checks the clock, all that's been printed has been sent out, even into a pipe.
 
-Of the command, in src/main.stet and src/report.stet:
-- The rhythm that's solved is the one that was read from the command line, and every grid is a
-  canon of that rhythm, with a voice entering on each `--enter` beat.
-- The verdict is printed last, apart from any offers, and begins "No canon is possible" just when
-  `solve` declares that. It begins "No canon has" just when `solve` rules out the `--enter` beats.
-  Unless output was lost, the exit code is 1 just in those two cases, and 3 just when `solve` ran out
-  of time before `--max` was met.
-- Unless output was lost, offers are looked for just when `--nearest` is given and the rhythm is
-  impossible, and only once that verdict is printed. Each one that `find_nearest` returns gets a line
-  that marks just its strikes. The last line begins "That's" just when the list is complete.
-- All that has been printed has been flushed whenever the timer is read.
-- Once a flush says that output was lost, the search stops, and just then the exit code is 101.
-- Below its title and ruler, a grid has one row for each entry, in order, and nothing else. Each is
-  labeled with its entry, starts in the same column, and marks just the beats that its voice strikes.
+### Exit codes
+- If the system reports that output was lost, the search stops and the code is 101. Nothing else gives
+  that code.
+- Otherwise, the code is 1 exactly when the rhythm is declared impossible or your entries are ruled
+  out. It's 3 exactly when time stops the search for canons before `--max` is met.
+
+### Where the proofs are
+src/canon.stet defines a canon. The claims are in src/solver.stet for canons and verdicts, in
+src/nearest.stet for offers, and in src/main.stet and src/report.stet for output and exit codes.
+
+The search starts from a guess at the entries, which it works out from the factors. src/search.stet
+proves that if the guess is a canon that fits your `--enter` beats, the search tries no other entries
+until it has found that canon. That the guess is a good one is only tested.
 
 src/theory has the mathematics behind the rejections, none of which is assumed or built into the
 command. Each of its files uses only earlier ones in this order: arithmetic, primality, tiling,
@@ -203,7 +216,7 @@ T2 are Coven and Meyerowitz's two conditions.
   printed as the right numbers.
 - That the offers are settled within two seconds, and that their search stops at the time limit.
   The first is tested on the real clock, with the rhythm that leaves the most others to try.
-- That what `solve` finds is what's printed. The printed factors and entries are compared with a
+- That the factors and canons that are found are the ones that are printed. They're compared with a
   plain model's, for every rhythm in cycles of up to 8 beats, and for some in cycles of up to 105.
 - That the numbers in an obstacle's explanation bear it out.
 - That a full disk is noticed, whichever line it fills at.
