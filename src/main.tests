@@ -624,3 +624,54 @@ test "--enter is refused outside the cycle, twice on one beat, or with --nearest
     expect run_command("--help").stdout.contains("-e, --enter BEAT")
   })
 }
+
+// The clock moves a millisecond at each reading, so a search that's stuck runs out of time.
+fn run_for_two_seconds(arguments: Str) -> (u8, Text) {
+  with Env = command_line("--time-limit 2s {arguments}"),
+      Clock = FakeClock { step: 1 },
+      Stdout, Console = FakeStdout.new() {
+    code = main()
+    (code, Stdout.out.utf8_lossy())
+  }
+}
+
+fn expect_output_in_time(arguments: Str, exit_code: u8, output: Str) {
+  expect run_for_two_seconds(arguments) == (exit_code, "{output}\n")
+}
+
+test "voices that don't collide, but that no canon has, are ruled out in time" {
+  expect_output_in_time("--cycle 128 --enter 0 --enter 59 0 1 64 65", 1, """
+    Rhythm:      0 1 64 65 in a cycle of 128
+    Polynomial:  1 + x + x^64 + x^65
+    Must enter:  0 59
+    Cyclotomic factors of x^128 - 1, apart from Φ1:
+      that divide it:  Φ2 Φ128
+      that don't:      Φ4 Φ8 Φ16 Φ32 Φ64
+
+    No canon has these entries: 0 59.
+    """)
+  expect_output_in_time("--cycle 256 --enter 180 --enter 161 30 35 78 83 158 163 206 211", 1, """
+    Rhythm:      30 35 78 83 158 163 206 211 in a cycle of 256
+    Polynomial:  x^30 + x^35 + x^78 + x^83 + x^158 + x^163 + x^206 + x^211
+    Must enter:  161 180
+    Cyclotomic factors of x^256 - 1, apart from Φ1:
+      that divide it:  Φ2 Φ32 Φ256
+      that don't:      Φ4 Φ8 Φ16 Φ64 Φ128
+
+    No canon has these entries: 161 180.
+    """)
+}
+
+test "voices that a canon has get one in time, and --max 1 doesn't wait long for the next" {
+  (cycle, named, beats) = each<(Int, List<Int>, List<Int>)>(
+    (512, [124, 158], [22, 54, 219, 251, 278, 310, 475, 507]),
+    (1024, [282, 85, 278], [231, 253, 487, 573, 679, 829, 935, 1021]),
+  )
+  entering = named.map(beat => "--enter {beat}").join(" ")
+  (code, output) = run_for_two_seconds("--cycle {cycle} --max 1 {entering} {spaced(beats)}")
+  expect code == 0 and output.ends_with("Stopped after 1 canon, as asked. There are more.\n")
+
+  line = text_after("enter on ", output)[0]
+  starts = line.words().map(word => word.to_int() else panic("an entry is a number"))
+  expect model.is_canon(cycle, beats, starts) and named.all(beat => starts.has(beat))
+}
