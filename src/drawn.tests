@@ -2,10 +2,14 @@
 import random { Rng }
 import ./model
 
-data Canon { cycle: Int, beats: List<Int>, entries: List<Int> }
+pub data Canon { cycle: Int, beats: List<Int>, entries: List<Int> }
+
+pub fn rhythm_with_a_canon(edit rng: Rng, cycle: Int) -> List<Int> {
+  any_canon(edit rng, cycle).beats
+}
 
 // Starts from a cycle of one beat, and grows a canon by each of this cycle's prime factors in turn.
-pub fn rhythm_with_a_canon(edit rng: Rng, cycle: Int) -> List<Int> {
+pub fn any_canon(edit rng: Rng, cycle: Int) -> Canon {
   var primes = List<Int>(), rest = cycle
   for candidate in 2..=cycle {
     while rest % candidate == 0 {
@@ -28,7 +32,21 @@ pub fn rhythm_with_a_canon(edit rng: Rng, cycle: Int) -> List<Int> {
   }
 
   if not model.is_canon(cycle, canon.beats, canon.entries) { panic("growing keeps a canon") }
-  canon.beats
+  canon
+}
+
+// Returns the entries of so many voices that don't collide, or of fewer if no more fit.
+pub fn voices_apart(edit rng: Rng, cycle: Int, beats: [Int], most: Int) -> List<Int> {
+  var candidates = List.filled_by(cycle, beat => beat), entries = List<Int>(), struck = Set<Int>()
+  rng.shuffle(edit candidates)
+  for entry in candidates {
+    if entries.size == most { break }
+    if beats.any(beat => struck.has((entry + beat) % cycle)) { continue }
+    struck.extend(beats.map(beat => (entry + beat) % cycle))
+    entries.push(entry)
+  }
+
+  entries.sorted()
 }
 
 // Plays the canon so many times over, and moves each strike into any one of the repeats.

@@ -189,6 +189,56 @@ test "and so does one that no shorter canon leads to" {
   ])
 }
 
+// Expects a canon that has the named voices, or the verdict that none does, and says which. To tell
+// whether there are more canons mustn't take long either.
+fn has_prompt_canon_with(cycle: Int, beats: [Int], named: [Int]) -> Bool {
+  // The check for a collision takes a quick look for each voice.
+  looks = looks_in_a_second + named.size
+  (verdict, listed) = run(Rhythm(cycle, beats), max_canons: 1, looks: looks, named: named)
+  if verdict == :entries_ruled_out(named) { return false }
+
+  expect verdict is :all_listed(1) | :enough(1)
+  expect model.is_canon(cycle, beats, listed[0]) and named.all(beat => listed[0].has(beat))
+  true
+}
+
+const powers_of_two: List<Int> = [2, 4, 8, 16, 32, 64, 128, 256, 512, 1024]
+
+test "in a power of two, any number of a canon's voices get a canon promptly" (seed: Int) {
+  var rng = random.new(seed)
+  for cycle in powers_of_two {
+    canon = drawn.any_canon(edit rng, cycle)
+    voices = canon.entries.size
+    for count in [min(rng.between(2, 5), voices), rng.between(1, voices)] {
+      expect has_prompt_canon_with(cycle, canon.beats, rng.sample(canon.entries, count).sorted())
+    }
+  }
+}
+
+// A search is likeliest to lose its way with many voices to place, and few of them given.
+test "and so do two or three of them, for hundreds of sparse rhythms in the longest cycles" {
+  var rng = random.new(each(0..150))
+  cycle = each(512, 1024)
+  var canon = drawn.any_canon(edit rng, cycle)
+  while not 4 <= canon.beats.size <= 16 { canon = drawn.any_canon(edit rng, cycle) }
+  named = rng.sample(canon.entries, rng.between(2, 3)).sorted()
+  expect has_prompt_canon_with(cycle, canon.beats, named)
+}
+
+test "and any voices that don't collide get a canon or the verdict promptly" (seed: Int) {
+  var rng = random.new(seed)
+  for cycle in powers_of_two {
+    beats = drawn.rhythm_with_a_canon(edit rng, cycle)
+    for most in [2, rng.between(3, 5), rng.between(2, cycle)] {
+      named = drawn.voices_apart(edit rng, cycle, beats, most)
+      has_canon = has_prompt_canon_with(cycle, beats, named)
+      if cycle <= 16 {
+        expect has_canon == not model.completions(cycle, beats, named).is_empty()
+      }
+    }
+  }
+}
+
 fn first_entries(rhythm: Rhythm, looks: Int = Int.max_value()) -> List<Int>? {
   with Timer = Countdown { looks_left: looks } {
     first_canon(rhythm).map(canon => entry_beats(canon))
