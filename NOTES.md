@@ -1,9 +1,7 @@
 # Notes
 
 ## Open questions
-- Several rotations of one canon can fit the voices that I name. For `--cycle 8 --enter 1 0 4`,
-  0 1 2 3 and 1 2 3 4 both do. Should each be listed? For now rule 2 holds, and just the one whose
-  entries come earliest is shown.
+None.
 
 ## Rules that must always hold
 1. In every canon, each beat of the cycle is struck by exactly one voice.
@@ -27,6 +25,9 @@
 15. Every canon that I'm shown has a voice entering on each beat that I named.
 16. If I'm told that no canon has these entries, none does.
 17. If my own voices collide, I'm told that no canon has these entries at once, with no search.
+18. In a cycle of up to 1,024 beats whose length is a power of two, if my rhythm has a canon, then
+    within a second I'm shown one that fits my voices, or told that none does, however many I name,
+    unless I set a shorter time limit.
 
 ## Other rules
 - Beats may be given in any order. A beat that's given twice is refused, and so is an empty rhythm.

@@ -37,7 +37,8 @@ canons, neither the rhythm nor the entries repeat within the cycle.
 
 In a cycle of up to 1,024 beats, a rhythm that has a canon gets its first within a second, since the
 search starts with entries that it works out from the factors. There's no such promise for later
-canons, or for a first one in a longer cycle or with more than one `--enter`.
+canons, or for a first one in a longer cycle. With more than one `--enter`, it only holds if the
+cycle's length is a power of two.
 
 Some rhythms have millions of canons, so `--max 5` stops after five. The search stops after ten
 seconds, or as `--time-limit 2m` says.
@@ -79,8 +80,10 @@ voice enters on every such beat are listed, each with all of its voices, yours i
 
 No voice has to enter on beat 0 unless you name it. If several rotations of a canon fit, it's listed
 once, in the one whose entries come earliest. `--max` and the last line count only the canons that
-fit. With more than one `--enter`, a first canon needn't come within a second, and the search can use
-up the time.
+fit.
+
+If the cycle's length is a power of two, up to 1,024, you get a first canon or the verdict within a
+second, however many voices you name. In other cycles, more than one `--enter` can use up the time.
 
 A rhythm that's ruled out by its strikes or its factors gets its usual verdict. Otherwise, if no canon
 fits, the exit code is 1 and the verdict is one line.
@@ -188,6 +191,10 @@ The search starts from a guess at the entries, which it works out from the facto
 proves that if the guess is a canon that fits your `--enter` beats, the search tries no other entries
 until it has found that canon. That the guess is a good one is only tested.
 
+With several `--enter` beats in a power of two up to 1,024, the search also keeps voices from entering
+an odd multiple of a colliding distance apart. src/clashes.stet proves that this loses no canon. That
+it leaves no dead ends is only tested.
+
 src/theory has the mathematics behind the rejections, none of which is assumed or built into the
 command. Each of its files uses only earlier ones in this order: arithmetic, primality, tiling,
 cyclotomic, dilation (Tijdeman's theorem), prime_powers, t1, strands (Sands's theorem) and t2. T1 and
@@ -203,6 +210,9 @@ T2 are Coven and Meyerowitz's two conditions.
   with one `--enter` and with none. That the entries from the factors are a canon whenever there is
   one rests on published theorems, which src/guide.stet names. They aren't proved here, and no
   verdict depends on them.
+- That several `--enter` beats get a first canon or the verdict within a second, in a power of two up
+  to 1,024. That's tested by counting steps, on drawn rhythms and voices in every such cycle, and on
+  the real clock, with 2 to 1,024 voices.
 - That a search stops at its time limit, which is ten seconds by default. That's tested exactly on a
   fake clock, and to within three seconds on the real one, with up to 50,000 strikes or a billion
   beats.

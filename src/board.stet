@@ -1,7 +1,9 @@
 // The counts that tell a search which beats are still silent, and where a voice could still enter.
 part proofs/board
 
-import ./clashes { Clashes, is_clash, lists_clashes }
+import ./canon { is_canon }
+import ./clashes { has_voices_apart, is_clash, lists_clashes }
+import ./entries { hit }
 import ./guide { Guide }
 import ./rhythm { Rhythm, beat_after, distance, steps_between }
 
@@ -17,8 +19,8 @@ pub spec fn Choice.sounds(self, rhythm: Rhythm, beat: Int) -> Bool {
   @enters and rhythm.strikes(@entry, beat)
 }
 
-pub spec fn Choice.blocks(self, rhythm: Rhythm, entry: Int) -> Bool {
-  if @enters { collide(rhythm, @entry, entry) } else { @entry == entry }
+pub spec fn Choice.blocks(self, cycle: Int, clashes: [Int], entry: Int) -> Bool {
+  if @enters { clashes.has(steps_between(@entry, entry, cycle)) } else { @entry == entry }
 }
 
 // How many counts `catch_up` may change or read in one call, unless a single voice has more
@@ -30,8 +32,8 @@ data Update { entry: Int, change: Int }
 
 pub type Board {
   pub readonly rhythm: Rhythm,
-  // The distances between two entries at which their voices collide.
-  clashes: List<Int>,
+  // The distances from a voice's entry at which no other may enter.
+  pub readonly clashes: List<Int>,
   // For each beat, how many voices strike it.
   pub readonly strikes: List<Int>,
   // For each entry, how many choices keep a new voice from taking it.
@@ -55,17 +57,14 @@ pub type Board {
     every beat in 0..@scanned { @strikes[beat] != 0 }
   }
 
-pub fn Board.new(clashes: Clashes) -> Board {
-  require clashes.is_complete()
-  claim identical(result.rhythm, clashes.rhythm)
-  claim every beat in 0..clashes.rhythm.cycle {
-    result.strikes[beat] == 0 and result.blockers[beat] == 0
-  }
+pub fn Board.new(rhythm: Rhythm, take clashes: List<Int>) -> Board {
+  proved require lists_clashes(rhythm, clashes)
+  claim identical(result.rhythm, rhythm)
+  claim every beat in 0..rhythm.cycle { result.strikes[beat] == 0 and result.blockers[beat] == 0 }
 
-  rhythm = clashes.rhythm
   Board {
     rhythm,
-    clashes: clashes.list(),
+    clashes,
     strikes: List.filled(rhythm.cycle, 0),
     blockers: List.filled(rhythm.cycle, 0),
     ways_lost: List.filled(rhythm.cycle, 0),
@@ -159,7 +158,8 @@ pub fn Board.tally(edit self, choice: Choice, change: Int) {
 
   claim every entry in 0..@rhythm.cycle {
     @blockers[entry]
-      == (old @blockers)[entry] + if choice.blocks(@rhythm, entry) { change } else { 0 }
+      == (old @blockers)[entry]
+        + if choice.blocks(@rhythm.cycle, @clashes, entry) { change } else { 0 }
   }
 
   @scanned = 0
@@ -179,13 +179,6 @@ pub fn Board.tally(edit self, choice: Choice, change: Int) {
     }
 
     @block(beat_after(choice.entry, @clashes[i], @rhythm.cycle), change)
-  }
-
-  prove every entry in 0..@rhythm.cycle {
-    collide(@rhythm, choice.entry, entry)
-      == @clashes.has(steps_between(choice.entry, entry, @rhythm.cycle))
-  } by {
-    clash_means_collision(@rhythm, choice.entry, entry)
   }
 }
 

@@ -6,8 +6,10 @@ fn Board.expect_caught_up(self) {
   }
 }
 
+fn new_board(rhythm: Rhythm) -> Board { Board(rhythm, all_clashes(rhythm).list()) }
+
 test "a choice that blocks many entries is counted in batches, and none is lost" {
-  var board = Board(all_clashes(Rhythm(1000, List.filled_by(250, beat => beat))))
+  var board = new_board(Rhythm(1000, List.filled_by(250, beat => beat)))
   for (entry, change) in [(0, 1), (500, 1), (500, -1)] {
     board.tally(Choice { entry, enters: true }, change)
     expect not board.catch_up()
@@ -18,7 +20,7 @@ test "a choice that blocks many entries is counted in batches, and none is lost"
 
 test "a long cycle is scanned in batches, and the first of the hardest gaps is found" {
   cycle = 3 * batch_size + 1
-  var board = Board(all_clashes(Rhythm(cycle, [0, 1, 3])))
+  var board = new_board(Rhythm(cycle, [0, 1, 3]))
   for entry in [cycle - 3, 2 * batch_size - 2, batch_size - 3, 10, 2 * batch_size + 3] {
     board.tally(Choice { entry, enters: true }, 1)
     expect not board.catch_up()

@@ -1,8 +1,22 @@
-// The distances between two entries at which their voices collide.
+// The distances between two entries at which their voices collide, and others that those rule out.
 //
 // Finding them takes time by the square of the strikes. So it goes a strike at a time, and leaves
 // it to its caller to watch the clock.
-import ./rhythm { Rhythm, distance, steps_between }
+part proofs/clashes
+
+import ./canon { is_canon }
+import ./entries { hit }
+import ./obstacles { canon_is_a_tiling, starts_of }
+import ./rhythm { Cycle, Rhythm, distance, steps_between }
+import ./theory/arithmetic { divides }
+import ./theory/dilation { scaled }
+import ./theory/primality { is_coprime, is_prime, is_prime_factor }
+import ./theory/strands
+import ./theory/tiling
+
+// Odd multiples are listed in one go, which takes time by the square of the cycle, and they can add
+// half the cycle to the work of each choice.
+const max_cycle_with_multiples = 1024
 
 pub spec fn is_clash(rhythm: Rhythm, steps: Int) -> Bool {
   any first in rhythm.beats {
@@ -10,12 +24,35 @@ pub spec fn is_clash(rhythm: Rhythm, steps: Int) -> Bool {
   }
 }
 
+// Says whether no canon has two voices that enter this many steps apart.
+pub spec fn is_ruled_out(rhythm: Rhythm, steps: Int) -> Bool {
+  opaque
+
+  every target: List<u8> {
+    if is_canon(rhythm, target) { not has_voices_apart(target, steps) }
+  }
+}
+
+pub spec fn has_voices_apart(target: [u8], steps: Int) -> Bool {
+  any first in 0..target.size {
+    any second in 0..target.size {
+      first != second
+        and target[first] == hit
+        and target[second] == hit
+        and steps == steps_between(first, second, target.size)
+    }
+  }
+}
+
+// Says whether these distances include every clash, and none that a canon has.
 pub spec fn lists_clashes(rhythm: Rhythm, clashes: [Int]) -> Bool {
-  every steps in clashes { 0 <= steps < rhythm.cycle }
+  every steps in clashes { 0 <= steps < rhythm.cycle and is_ruled_out(rhythm, steps) }
     and every i in 0..clashes.size {
       every j in 0..i { clashes[j] != clashes[i] }
     }
-    and every steps in 0..rhythm.cycle { clashes.has(steps) == is_clash(rhythm, steps) }
+    and every steps in 0..rhythm.cycle {
+      if is_clash(rhythm, steps) { clashes.has(steps) }
+    }
 }
 
 pub type Clashes { pub readonly rhythm: Rhythm, strikes_done: Int, distances: Set<Int> }
@@ -55,5 +92,50 @@ pub fn Clashes.list(self) -> List<Int> {
   require @is_complete()
   claim lists_clashes(@rhythm, result)
 
+  prove every steps in @distances { is_ruled_out(@rhythm, steps) } by {
+    multiple_is_ruled_out(@rhythm, steps, 1)
+  }
+
   @distances.keys()
+}
+
+// In a short cycle whose length is a power of two, this adds each clash's odd multiples. No canon
+// has those either, since its rhythm can be multiplied by any odd number and keep its entries.
+//
+// If the rhythm has a canon, nothing else is in the way there. Take the lowest binary digit in
+// which two beats differ. Some digits are that for two strikes, and any entries that avoid those
+// digits can be completed, by branching at all the others. So a search that avoids these distances
+// has no dead ends. No verdict rests on that.
+pub fn Clashes.list_with_multiples(self) -> List<Int> {
+  require @is_complete()
+  claim lists_clashes(@rhythm, result)
+
+  cycle = @rhythm.cycle
+  if cycle > max_cycle_with_multiples or not cycle.is_power_of_two() { return @list() }
+
+  var multiples = Set<Int>()
+  for steps in @distances {
+    invariant every added in multiples { 0 <= added < cycle and is_ruled_out(@rhythm, added) }
+    invariant every done in @distances { _rest.has(done) or multiples.has(done) }
+
+    spec before = multiples
+    for factor in 1..=cycle by 2 {
+      invariant every added in multiples { 0 <= added < cycle and is_ruled_out(@rhythm, added) }
+      invariant every added in before { multiples.has(added) }
+      invariant factor == 1 or multiples.has(steps)
+
+      proof odd_is_coprime(factor, cycle)
+      proof multiple_is_ruled_out(@rhythm, steps, factor)
+      multiples.add(steps * factor % cycle)
+    }
+
+    prove multiples.has(steps)
+  }
+
+  prove every steps in 0..cycle {
+    if is_clash(@rhythm, steps) { @distances.has(steps) }
+  }
+
+  prove every steps in @distances { multiples.has(steps) }
+  multiples.keys()
 }

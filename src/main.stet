@@ -12,7 +12,8 @@ data Options {
   beats: List<Int>,  // the beats that the rhythm strikes, counted from 0
   cycle: Cycle,      // how many beats the cycle has
   // list just the canons in which a voice enters on this beat, such as one that's already playing;
-  // with more than one, a first canon may take over a second
+  // with more than one, a first canon or the verdict may take over a second, unless the cycle's
+  // length is a power of two, up to 1,024
   named_entries: List<Int>,
   max_canons: CanonLimit?,  // stop after this many canons, or nearest rhythms
   // if no canon is possible, offer the nearest rhythms that have one, by dropping, adding or moving

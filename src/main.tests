@@ -625,6 +625,13 @@ test "--enter is refused outside the cycle, twice on one beat, or with --nearest
   })
 }
 
+test "--help says where several voices are answered within a second" with scenarios {
+  with_tool(() => {
+    help = run_command("--help").stdout.words().list().join(" ")
+    expect help.contains("a second, unless the cycle's length is a power of two, up to 1,024")
+  })
+}
+
 // The clock moves a millisecond at each reading, so a search that's stuck runs out of time.
 fn run_for_two_seconds(arguments: Str) -> (u8, Text) {
   with Env = command_line("--time-limit 2s {arguments}"),

@@ -2,10 +2,12 @@
 //
 // It fills the gap that has the fewest ways left to fill it, so that forced entries and dead ends
 // show at once. But a wrong entry can still show only after millions of steps, so it tries the
-// guide's entries first. It goes a step at a time, and leaves it to its caller to watch the clock.
+// guide's entries first. The guide only follows one fixed voice, so with more it also keeps clear
+// of the clashes' multiples. It goes a step at a time, and leaves it to its caller to watch the
+// clock.
 part proofs/search
 
-import ./board { Board, Choice, collide }
+import ./board { Board, Choice, canon_is_not_blocked, collide, collision_is_blocked }
 import ./canon { is_canon, is_struck, plays }
 import ./clashes { Clashes }
 import ./entries { has_entries, hit, rest }
@@ -33,7 +35,8 @@ pub type Search {
 spec fn is_tallied(board: Board, choices: [Choice]) -> Bool {
   every beat in 0..board.rhythm.cycle {
     board.strikes[beat] == choices.count(choice => choice.sounds(board.rhythm, beat))
-      and board.blockers[beat] == choices.count(choice => choice.blocks(board.rhythm, beat))
+      and board.blockers[beat]
+        == choices.count(choice => choice.blocks(board.rhythm.cycle, board.clashes, beat))
   }
 }
 
@@ -89,7 +92,8 @@ pub fn Search.new(clashes: Clashes, guide: Guide, fixed: [Int]) -> Search {
     if has_entries(target, fixed) and guide.matches(target) { result.is_heading_for(target) }
   }
 
-  Search { board: Board(clashes), guide, fixed }
+  avoided = if fixed.size > 1 { clashes.list_with_multiples() } else { clashes.list() }
+  Search { board: Board(clashes.rhythm, avoided), guide, fixed }
 }
 
 pub fn Search.step(edit self) -> Step {
@@ -118,6 +122,12 @@ pub fn Search.step(edit self) -> Step {
 
   if @is_finished { return :finished }
   if @fixed.get(@choices.size) is some(entry) {
+    prove every target: List<u8> {
+      if is_canon(@rhythm(), target) and has_entries(target, @fixed) { @board.blockers[entry] == 0 }
+    } by {
+      new_voice_is_open(@board, @choices, target, entry)
+    }
+
     if @board.blockers[entry] != 0 { return :finished }
     @choose(Choice { entry, enters: true })
     return :searching
@@ -207,7 +217,15 @@ fn Search.choose(edit self, choice: Choice) {
   claim identical(@rhythm(), (old self).rhythm()) and @choices == old @choices + [choice]
 
   prove every made in @choices {
-    if choice.enters { not made.blocks(@rhythm(), choice.entry) }
+    if choice.enters {
+      not made.blocks(@rhythm().cycle, @board.clashes, choice.entry)
+    }
+  }
+
+  prove every made in @choices {
+    if choice.enters and made.enters { not collide(@rhythm(), made.entry, choice.entry) }
+  } by {
+    collision_is_blocked(@board, made.entry, choice.entry)
   }
 
   @choices.push(choice)

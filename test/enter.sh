@@ -29,6 +29,16 @@ expect_ending 2 1 'No canon has these entries: 0 2 4 ' \
 # Every voice of a canon is named.
 expect_ending 4 0 "That's the only canon" --cycle 4000 $(entering 1 2 3999) 0 1
 
+# In a power of two, few voices or many get a canon or the verdict within a second.
+expect_ending 1 1 'No canon has these entries: 0 59\.$' --cycle 128 -e 0 -e 59 0 1 64 65
+expect_ending 1 1 'No canon has these entries: 0 341\.$' --cycle 1024 -e 0 -e 341 0 1 512 513
+expect_ending 1 1 'No canon has these entries: 0 2 4 ' \
+  --cycle 1024 $(entering 0 2 200) -e 341 0 1 512 513
+expect_ending 1 0 'Stopped after 1 canon, as asked. There are more' \
+  --cycle 512 --max 1 -e 124 -e 158 22 54 219 251 278 310 475 507
+expect_ending 1 0 "That's the only canon" --cycle 1024 $(entering 0 1023) 0
+expect_ending 1 0 "That's the only canon" --cycle 1024 -e 5 -e 517 $(seq 0 511)
+
 # Time runs out while 200 million strikes are checked for a collision, and in the search.
 expect_ending 4 3 'Time ran out before' --cycle 200000000 --time-limit 1s \
   $(entering 0 10000 199990000) $(seq 0 9999)

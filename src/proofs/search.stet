@@ -29,6 +29,17 @@ proof fn no_canon_contains_another(rhythm: Rhythm, smaller: [u8], larger: [u8]) 
   }
 }
 
+proof fn new_voice_is_open(board: Board, choices: [Choice], target: [u8], entry: Int) {
+  require is_tallied(board, choices), is_canon(board.rhythm, target), follows(target, choices)
+  require target.get(entry) == hit,
+    every choice in choices { not choice.enters or choice.entry != entry }
+  claim board.blockers[entry] == 0
+
+  prove every choice in choices { not choice.blocks(board.rhythm.cycle, board.clashes, entry) } by {
+    if choice.enters { canon_is_not_blocked(board, target, choice.entry, entry) }
+  }
+}
+
 // If the voice that fills the gap in the target were blocked, the target would break a choice.
 proof fn canon_has_an_open_entry(board: Board, choices: [Choice], gap: Int, target: [u8]) {
   require every choice in choices { 0 <= choice.entry < board.rhythm.cycle }
@@ -41,8 +52,8 @@ proof fn canon_has_an_open_entry(board: Board, choices: [Choice], gap: Int, targ
   rhythm = board.rhythm
   prove every choice in choices { not choice.sounds(rhythm, gap) }
   prove every entry in 0..rhythm.cycle {
-    if board.blockers[entry] != 0 { not plays(rhythm, target, entry, gap) }
+    if plays(rhythm, target, entry, gap) { board.blockers[entry] == 0 }
   } by {
-    prove any choice in choices { choice.blocks(rhythm, entry) }
+    new_voice_is_open(board, choices, target, entry)
   }
 }

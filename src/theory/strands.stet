@@ -191,22 +191,25 @@ proof fn point_lands_on_itself(points: [Int], cycle: Int, point: Int) {
   claim landings(points, cycle, point) >= 1
 }
 
-proof fn no_gap_is_shared(
+// Two points can't be as far apart as two offsets, even if that's only so around the cycle.
+pub proof fn no_gap_is_shared(
   points: [Int],
   offsets: [Int],
   cycle: Int,
-  point: Int,
-  offset: Int,
-  gap: Int,
+  first: Int,
+  second: Int,
+  low: Int,
+  high: Int,
 ) {
-  require tiles(points, offsets, cycle)
-  require points.has(point), points.has(point + gap), offsets.has(offset), offsets.has(offset + gap)
-  claim gap == 0
+  require tiles(points, offsets, cycle), divides(cycle, second - first - (high - low))
+  require points.has(first), points.has(second), offsets.has(low), offsets.has(high)
+  claim first == second
 
-  beat = point + offset + gap
+  beat = first + high
   tiling.covers_any_beat(points, offsets, cycle, beat)
-  point_lands_on_itself(offsets, cycle, offset)
-  point_lands_on_itself(offsets, cycle, offset + gap)
+  point_lands_on_itself(offsets, cycle, high)
+  point_lands_on_itself(offsets, cycle, low)
+  landings_repeat(offsets, cycle, low, beat - second)
 }
 
 // This is Sands's theorem. If both lists had a unit gap, scaling each by the other's would give a
@@ -239,8 +242,9 @@ pub proof fn one_list_is_one_strand(points: [Int], offsets: [Int], cycle: Int, p
       scaled(points, c - d),
       cycle,
       (a - b) * d,
+      (a - b) * c,
       (c - d) * b,
-      (a - b) * (c - d),
+      (c - d) * a,
     )
   }
 }

@@ -1,0 +1,72 @@
+// No canon has two entries that are a clash apart, or a multiple of one by Tijdeman's theorem.
+part of clashes
+
+proof fn odd_is_coprime(factor: Int, cycle: Cycle) {
+  require factor >= 1, factor % 2 == 1, cycle.is_power_of_two(), cycle <= max_cycle_with_multiples
+  claim is_coprime(factor, cycle)
+
+  prove divides(cycle, Int(2).power(10))
+  prove is_prime(2)
+  prove every prime in 2..=factor {
+    not (is_prime_factor(prime, factor) and divides(prime, cycle))
+  } by {
+    arithmetic.divides_is_transitive(prime, cycle, Int(2).power(10))
+    primality.power_has_one_prime(2, 10, prime)
+  }
+}
+
+proof fn multiple_is_ruled_out(rhythm: Rhythm, steps: Int, factor: Int) {
+  require is_clash(rhythm, steps), is_coprime(factor, rhythm.cycle)
+  claim is_ruled_out(rhythm, steps * factor % rhythm.cycle)
+
+  prove every target: List<u8> {
+    if is_canon(rhythm, target) { not has_voices_apart(target, steps * factor % rhythm.cycle) }
+  } by {
+    canon_lacks_the_multiple(rhythm, target, steps, factor)
+  }
+}
+
+proof fn canon_lacks_the_multiple(rhythm: Rhythm, target: [u8], steps: Int, factor: Int) {
+  require is_canon(rhythm, target), is_clash(rhythm, steps), is_coprime(factor, rhythm.cycle)
+  claim not has_voices_apart(target, steps * factor % rhythm.cycle)
+
+  cycle = rhythm.cycle
+  starts = starts_of(target)
+  spread = scaled(rhythm.beats, factor)
+  canon_is_a_tiling(rhythm, target)
+  tiling.sizes_multiply(rhythm.beats, starts, cycle)
+  prove every prime in 2..=factor {
+    not (is_prime_factor(prime, factor) and divides(prime, rhythm.beats.size))
+  } by {
+    arithmetic.divides_is_transitive(prime, rhythm.beats.size, cycle)
+  }
+
+  dilation.scaling_tiles(rhythm.beats, factor, starts, cycle)
+  tiling.roles_can_swap(spread, starts, cycle)
+  prove every high in rhythm.beats {
+    every low in rhythm.beats {
+      every first in starts {
+        every second in starts {
+          if steps == steps_between(low, high, cycle)
+              and steps * factor % cycle == steps_between(first, second, cycle) {
+            first == second
+          }
+        }
+      }
+    }
+  } by {
+    gaps_agree(cycle, factor, high, low, first, second)
+    strands.no_gap_is_shared(starts, spread, cycle, first, second, factor * low, factor * high)
+  }
+}
+
+proof fn gaps_agree(cycle: Int, factor: Int, high: Int, low: Int, first: Int, second: Int) {
+  spec steps = steps_between(low, high, cycle)
+
+  require cycle >= 1, steps * factor % cycle == steps_between(first, second, cycle)
+
+  claim divides(cycle, second - first - (factor * high - factor * low))
+
+  laps = Int(low > high) * factor - Int(first > second) - steps * factor / cycle
+  arithmetic.divides_multiple(cycle, laps, second - first - (factor * high - factor * low))
+}
