@@ -682,3 +682,46 @@ test "voices that a canon has get one in time, and --max 1 doesn't wait long for
   starts = line.words().map(word => word.to_int() else panic("an entry is a number"))
   expect model.is_canon(cycle, beats, starts) and named.all(beat => starts.has(beat))
 }
+
+test "an impossible rhythm is rejected in time, even if it's played several times over" {
+  (period, times, pattern) =
+    each<(Int, Int, List<Int>)>((96, 5, [0, 8, 19, 45, 61, 62]), (72, 7, [0, 4, 17, 21, 40, 53]))
+  beats = model.played_over(period, pattern, times)
+  (code, output) = run_for_two_seconds("--cycle {period * times} {spaced(beats)}")
+  expect code == 1 and output.contains("\n\nNo canon is possible in a cycle of {period * times}.\n")
+}
+
+test "a rhythm that repeats, and a lone named voice, still get their canons" with scenarios {
+  with_tool(() => {
+    expect_output("--cycle 12 0 1 2 6 7 8", 0, """
+      Rhythm:      0 1 2 6 7 8 in a cycle of 12
+      Polynomial:  1 + x + x^2 + x^6 + x^7 + x^8
+      Cyclotomic factors of x^12 - 1, apart from Φ1:
+        that divide it:  Φ3 Φ4 Φ12
+        that don't:      Φ2 Φ6
+
+      Canon 1: enter on 0 3
+            0         10
+            012345678901
+         0  xxx...xxx...
+         3  ...xxx...xxx
+
+      That's the only canon, apart from its rotations.
+      """)
+    expect_output("--cycle 4 --enter 3 0 2", 0, """
+      Rhythm:      0 2 in a cycle of 4
+      Polynomial:  1 + x^2
+      Must enter:  3
+      Cyclotomic factors of x^4 - 1, apart from Φ1:
+        that divide it:  Φ4
+        that don't:      Φ2
+
+      Canon 1: enter on 0 3
+           0123
+        0  x.x.
+        3  .x.x
+
+      That's the only canon, apart from its rotations.
+      """)
+  })
+}

@@ -5,6 +5,11 @@ pub fn beats_of(pattern: Int) -> List<Int> {
   List.filled_by(62, beat => beat).filter(beat => ((pattern >> beat) & 1) == 1)
 }
 
+// Returns the beats of a rhythm that's played so many times over, in a cycle that much longer.
+pub fn played_over(cycle: Int, beats: [Int], times: Int) -> List<Int> {
+  List.filled_by(times, lap => lap * cycle).flat_map(start => beats.map(beat => start + beat))
+}
+
 // Returns every way to add voices to these entries until each beat is struck once.
 pub fn completions(cycle: Int, beats: [Int], entries: [Int]) -> List<List<Int>> {
   var strikes = List.filled(cycle, 0)
