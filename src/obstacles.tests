@@ -1,4 +1,5 @@
 import random
+import ./drawn
 import ./entries { entry_beats }
 import ./helpers { factors_of, new_search }
 import ./model
@@ -74,4 +75,36 @@ test "a wrong voice count is explained by numbers that the model confirms" {
     expect Set.of(lacking).size == lacking.size and multiple == product
     expect cycle % beats.size == 0 and cycle / beats.size % multiple != 0
   }
+}
+
+// A rhythm has a canon just when its repeats do, so division should settle both or neither.
+fn expect_same_for_repeats(cycle: Int, beats: [Int], most_beats: Int) {
+  is_ruled_out = obstacle_of(cycle, beats) is not none
+  for times in 2..=most_beats / cycle {
+    repeated = model.played_over(cycle, beats, times)
+    expect (obstacle_of(cycle * times, repeated) is not none) == is_ruled_out
+  }
+}
+
+test "repeats have an obstacle just if the rhythm does, for every rhythm in a short cycle" {
+  cycle = each(1..=12)
+  for pattern in 1..(1 << cycle) by 2 {
+    expect_same_for_repeats(cycle, model.beats_of(pattern), 7 * cycle)
+  }
+}
+
+// Returns a rhythm that only condition T2 rules out. Its strikes have to have two prime factors.
+fn rhythm_lacking_a_product(edit rng: random.Rng, cycle: Int, strikes: Int) -> List<Int> {
+  all_beats = List.filled_by(cycle, beat => beat)
+  loop {
+    beats = rng.sample(all_beats, strikes).sorted()
+    if obstacle_of(cycle, beats) is some(:lacks_product(_, _)) { return beats }
+  }
+}
+
+test "and for drawn rhythms in longer ones, with any repeats in up to 1,024 beats" (seed: Int) {
+  var rng = random.new(seed)
+  (cycle, strikes) = each((24, 6), (30, 6), (36, 12), (40, 10), (45, 15), (72, 6), (96, 6))
+  expect_same_for_repeats(cycle, rhythm_lacking_a_product(edit rng, cycle, strikes), 1024)
+  expect_same_for_repeats(cycle, drawn.rhythm_with_a_canon(edit rng, cycle), 1024)
 }
