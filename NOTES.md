@@ -28,6 +28,8 @@ None.
 18. In a cycle of up to 1,024 beats whose length is a power of two, if my rhythm has a canon, then
     within a second I'm shown one that fits my voices, or told that none does, however many I name,
     unless I set a shorter time limit.
+19. If a rhythm is ruled out by its strikes or its factors, any number of repeats of it, in up to
+    1,024 beats, is rejected within a second, unless I set a shorter time limit.
 
 ## Other rules
 - Beats may be given in any order. A beat that's given twice is refused, and so is an empty rhythm.
@@ -40,6 +42,8 @@ None.
   in an order that's the same on every run.
 - Once `--max` is met, the search goes on until it finds one more canon, finishes or runs out of
   time. In the last case it says that there may be more, and still exits with 0.
+- If a rhythm that repeats fails condition T2, the explanation counts the strikes of its shortest
+  pattern, and says how many times that's played.
 - A rhythm that strikes every beat is a canon of one voice.
 - A cycle can have up to 2^48 beats. If the machine refuses the memory to search it, the command
   says so and gives no verdict.

@@ -32,6 +32,9 @@ Each row is a voice, labeled with its entry, and wraps around the end of the cyc
     The rhythm's polynomial isn't divisible by Φ3, so the entries' has to be.
     That takes a multiple of 3 voices, but the cycle has room for exactly 4.
 
+A rhythm that's ruled out by its strikes or its factors stays so however often you repeat it, and in
+up to 1,024 beats you're told within a second.
+
 For something richer, `--cycle 72 0 8 16 18 26 34` has 36 canons. In six of them, known as Vuza
 canons, neither the rhythm nor the entries repeat within the cycle.
 
@@ -197,14 +200,17 @@ it leaves no dead ends is only tested.
 
 src/theory has the mathematics behind the rejections, none of which is assumed or built into the
 command. Each of its files uses only earlier ones in this order: arithmetic, primality, tiling,
-cyclotomic, dilation (Tijdeman's theorem), prime_powers, t1, strands (Sands's theorem) and t2. T1 and
-T2 are Coven and Meyerowitz's two conditions.
+cyclotomic, laps (repeats of a pattern), dilation (Tijdeman's theorem), prime_powers, t1, strands
+(Sands's theorem) and t2. T1 and T2 are Coven and Meyerowitz's two conditions.
 
 ## What's only tested
 - That the factors agree with schoolbook long division, and are printed once each, in rising order.
 - That the search finishes if it's given the time, and that division catches the impossible rhythms
   that it should. The second is compared with brute force for every rhythm in cycles of up to 14
   beats, and for six strikes in 24.
+- That division rules out a rhythm's repeats if it rules out the rhythm. That's tried for every rhythm
+  in up to 12 beats, played up to seven times, and for drawn ones with any repeats in up to 1,024.
+  That it takes under a second is tested on the real clock.
 - That a first canon comes within a second, in up to 1,024 beats. That's tested by counting steps, on
   drawn rhythms in every such cycle, and on the real clock, with 1 to 1,024 strikes. Both are tried
   with one `--enter` and with none. That the entries from the factors are a canon whenever there is

@@ -177,6 +177,11 @@ test "explains each obstacle" with scenarios {
       The rhythm's polynomial is divisible by Φ2 and Φ3, but not by Φ6.
       With 6 strikes, a canon needs that too (Coven and Meyerowitz's condition T2).
       """)
+    expect_ending("-c 60 {spaced(model.played_over(12, [0, 1, 2, 5, 6, 7], 5))}", 1, """
+      No canon is possible in a cycle of 60.
+      The rhythm's polynomial is divisible by Φ2 and Φ3, but not by Φ6.
+      With 6 strikes played 5 times over, a canon needs that too (Coven and Meyerowitz's condition T2).
+      """)
 
     two_runs = List.filled_by(15, beat => "{beat} {beat + 17}").join(" ")
     expect_ending("-c 60 {two_runs}", 1, """

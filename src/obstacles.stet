@@ -7,10 +7,11 @@ part proofs/obstacles
 
 import ./canon { has_no_canon, is_canon, plays }
 import ./entries { hit }
-import ./primes { powers_dividing, prime_factors }
+import ./primes { divisors, powers_dividing, prime_factors }
 import ./rhythm { Rhythm }
 import ./theory/arithmetic { divides }
 import ./theory/cyclotomic { has_piece }
+import ./theory/laps { is_in_laps, one_lap_has_the_piece, one_lap_tiles }
 import ./theory/primality { is_prime, multiplicity, primes_of }
 import ./theory/prime_powers { has_level }
 import ./theory/t1
@@ -22,8 +23,9 @@ pub type Obstacle =
   | uneven
   // The rhythm lacks these pieces, and entries that have them all come in multiples of `multiple`.
   | wrong_voice_count(lacking: List<Int>, multiple: Int)
-  // Φ(first) and Φ(second) divide the rhythm, but Φ(first * second) doesn't.
-  | lacks_product(first: Int, second: Int)
+  // Φ(first) and Φ(second) divide the rhythm, but Φ(first * second) doesn't. The rhythm is a
+  // pattern that's played so many times over, which may be once.
+  | lacks_product(first: Int, second: Int, times: Int)
 
 // Says whether these are the orders of just the pieces of x^n - 1, apart from Φ1, that divide the
 // rhythm, or else of just those that don't.
@@ -36,13 +38,20 @@ pub spec fn lists_pieces(rhythm: Rhythm, are_dividing: Bool, orders: [Int]) -> B
   }
 }
 
+// Says whether the rhythm is the same in each of so many equal parts of its cycle.
+spec fn is_played_over(rhythm: Rhythm, times: Int) -> Bool {
+  divides(times, rhythm.cycle)
+    and is_in_laps(rhythm.beats, rhythm.beats.size / times, rhythm.cycle / times, times)
+}
+
 // Says whether the facts that are given as the reason are true of the rhythm.
 spec fn is_true_of(rhythm: Rhythm, obstacle: Obstacle) -> Bool {
   match obstacle {
     :uneven => not divides(rhythm.beats.size, rhythm.cycle)
     :wrong_voice_count(lacking, multiple) => not divides(multiple, rhythm.cycle / rhythm.beats.size)
       and every order in lacking { not has_piece(rhythm.beats, order) }
-    :lacks_product(first, second) => has_piece(rhythm.beats, first)
+    :lacks_product(first, second, times) => is_played_over(rhythm, times)
+      and has_piece(rhythm.beats, first)
       and has_piece(rhythm.beats, second)
       and not has_piece(rhythm.beats, first * second)
   }
@@ -85,24 +94,45 @@ fn prime_power_obstacle(rhythm: Rhythm, factors: [Int]) -> Obstacle? {
 // This is their condition T2. Theorem B2 of "Tiling the integers with translates of one finite set"
 // (1999) shows that it's necessary if the number of strikes has two prime factors. It doesn't cover
 // three or more, so those rhythms have to be left to the search. src/theory/t2.stet proves it.
+//
+// Repeats of a pattern have a canon only if the pattern does, and they can bring in a third prime.
+// So it's the strikes of the shortest pattern that count.
 fn product_obstacle(rhythm: Rhythm, factors: [Int]) -> Obstacle? {
   proved require lists_pieces(rhythm, true, factors)
   claim if result is some(obstacle) { has_no_canon(rhythm) and is_true_of(rhythm, obstacle) }
 
-  [p, q] = prime_factors(rhythm.beats.size) else return none
-  for i, first in powers_dividing(p, rhythm.cycle) {
-    for j, second in powers_dividing(q, rhythm.cycle) {
+  times = times_played(rhythm)
+  period = rhythm.cycle / times
+  [p, q] = prime_factors(rhythm.beats.size / times) else return none
+  for i, first in powers_dividing(p, period) {
+    for j, second in powers_dividing(q, period) {
       if factors.has(first) and factors.has(second) and not factors.has(first * second) {
         proof lacking_product_has_no_canon(
           rhythm,
           factors,
+          times,
           Piece { prime: p, level: i },
           Piece { prime: q, level: j },
         )
-        return :lacks_product(first, second)
+        return :lacks_product(first, second, times)
       }
     }
   }
 
   none
+}
+
+// Returns how many times the rhythm's shortest pattern is played in the cycle.
+fn times_played(rhythm: Rhythm) -> Int {
+  claim is_played_over(rhythm, result)
+
+  beats = rhythm.beats
+  for times in reverse divisors(beats.size) {
+    if rhythm.cycle % times != 0 { continue }
+    strikes = beats.size / times
+    period = rhythm.cycle / times
+    if every i in strikes..beats.size { beats[i] == beats[i - strikes] + period } { return times }
+  }
+
+  panic("every rhythm is its own pattern, played once")
 }

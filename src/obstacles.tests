@@ -11,9 +11,20 @@ fn obstacle_of(cycle: Int, beats: [Int]) -> Obstacle? {
 expect obstacle_of(8, [0, 3, 6]) == :uneven
 expect obstacle_of(12, [0, 1, 3]) == :wrong_voice_count([3], 3)
 expect obstacle_of(8, [0, 1, 2, 5]) == :wrong_voice_count([4, 8], 4)
-expect obstacle_of(12, [0, 1, 2, 5, 6, 7]) == :lacks_product(2, 3)
+expect obstacle_of(12, [0, 1, 2, 5, 6, 7]) == :lacks_product(2, 3, 1)
+expect obstacle_of(60, model.played_over(12, [0, 1, 2, 5, 6, 7], 5)) == :lacks_product(2, 3, 5)
 expect obstacle_of(12, [0, 1, 2, 4, 5, 9]) is none
 expect obstacle_of(72, [0, 8, 16, 18, 26, 34]) is none
+
+test "the shortest pattern is played once for each rotation that leaves the rhythm as it is" {
+  cycle = each(1..=12)
+  for pattern in 1..(1 << cycle) {
+    beats = model.beats_of(pattern)
+    shifts = List.filled_by(cycle, shift => shift)
+    expect times_played(Rhythm(cycle, beats))
+      == shifts.count(shift => beats.all(beat => beats.has((beat + shift) % cycle)))
+  }
+}
 
 test "in a short cycle, a rhythm has an obstacle exactly when it has no canon" {
   cycle = each(1..=14)
@@ -98,7 +109,7 @@ fn rhythm_lacking_a_product(edit rng: random.Rng, cycle: Int, strikes: Int) -> L
   all_beats = List.filled_by(cycle, beat => beat)
   loop {
     beats = rng.sample(all_beats, strikes).sorted()
-    if obstacle_of(cycle, beats) is some(:lacks_product(_, _)) { return beats }
+    if obstacle_of(cycle, beats) is some(:lacks_product(_, _, _)) { return beats }
   }
 }
 

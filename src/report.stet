@@ -121,6 +121,14 @@ pub fn print_grid(rhythm: Rhythm, number: Int, canon: [u8]) {
   }
 }
 
+fn strikes_played(strikes: Int, times: Int) -> Text {
+  if times == 1 {
+    "{strikes} strikes"
+  } else {
+    "{strikes / times} strikes played {times} times over"
+  }
+}
+
 fn explanation(rhythm: Rhythm, obstacle: Obstacle) -> Text {
   strikes = rhythm.beats.size
   match obstacle {
@@ -132,9 +140,9 @@ fn explanation(rhythm: Rhythm, obstacle: Obstacle) -> Text {
       The rhythm's polynomial isn't divisible by {lacking.map(order => "Φ{order}").join(" or ")}, so the entries' has to be.
       That takes a multiple of {multiple} voices, but the cycle has room for exactly {rhythm.cycle / strikes}.
       """
-    :lacks_product(first, second) => """
+    :lacks_product(first, second, times) => """
       The rhythm's polynomial is divisible by Φ{first} and Φ{second}, but not by Φ{first * second}.
-      With {strikes} strikes, a canon needs that too (Coven and Meyerowitz's condition T2).
+      With {strikes_played(strikes, times)}, a canon needs that too (Coven and Meyerowitz's condition T2).
       """
   }
 }

@@ -24,6 +24,21 @@ expect_text out "That's all 36 canons"
 expect_exit 1 "$PROGRAM" --cycle 12 0 1 3
 expect_text out 'No canon is possible'
 
+# The arguments are a cycle and an impossible rhythm, which is played over in up to 1,024 beats.
+expect_repeats_rejected() {
+  period=$1
+  shift
+  for cycle in $(seq "$period" "$period" 1024); do
+    expect_exit 1 timeout 1 "$PROGRAM" --cycle "$cycle" \
+      $(for beat in "$@"; do seq "$beat" "$period" $((cycle - 1)); done)
+    expect_text out "No canon is possible in a cycle of $cycle."
+  done
+}
+
+expect_repeats_rejected 96 0 8 19 45 61 62
+expect_repeats_rejected 72 0 4 17 21 40 53
+expect_repeats_rejected 12 0 1 2 5 6 7
+
 expect_exit 2 "$PROGRAM" --cycle 12 0 12
 expect_text err 'outside the cycle'
 

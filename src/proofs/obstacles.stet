@@ -96,27 +96,68 @@ proof fn wrong_voice_count_has_no_canon(rhythm: Rhythm, factors: [Int], prime: I
   }
 }
 
-proof fn lacking_product_has_no_canon(rhythm: Rhythm, factors: [Int], first: Piece, second: Piece) {
-  require lists_pieces(rhythm, true, factors),
-    primes_of(rhythm.beats.size) == [first.prime, second.prime]
-  require 0 <= first.level < multiplicity(first.prime, rhythm.cycle),
-    0 <= second.level < multiplicity(second.prime, rhythm.cycle)
+proof fn product_divides(number: Int, first: Piece, second: Piece) {
+  require number >= 1, is_prime(first.prime), is_prime(second.prime), first.prime != second.prime
+  require 0 <= first.level < multiplicity(first.prime, number),
+    0 <= second.level < multiplicity(second.prime, number)
+  claim divides(first.order() * second.order(), number) and first.order() * second.order() > 1
+
+  primality.power_divides(first.prime, first.level + 1, number)
+  rest = number / first.order()
+  prove first.order() >= 2 and second.order() >= 2 and rest >= 1 and number == first.order() * rest
+  primality.power_has_one_prime(first.prime, first.level + 1, second.prime)
+  primality.multiplicities_add(second.prime, first.order(), rest)
+  primality.power_divides(second.prime, second.level + 1, rest)
+  arithmetic.common_factor_cancels(first.order(), second.order(), rest)
+}
+
+proof fn pattern_has_the_level(rhythm: Rhythm, times: Int, piece: Piece) {
+  require is_played_over(rhythm, times), is_prime(piece.prime)
+  require 0 <= piece.level < multiplicity(piece.prime, rhythm.cycle / times)
+  require has_piece(rhythm.beats, piece.order())
+  claim piece.is_shared(rhythm.beats[..rhythm.beats.size / times], rhythm.cycle / times)
+
+  strikes = rhythm.beats.size / times
+  period = rhythm.cycle / times
+  primality.power_divides(piece.prime, piece.level + 1, period)
+  one_lap_has_the_piece(rhythm.beats, strikes, period, times, piece.order())
+  prime_powers.level_is_a_piece(rhythm.beats[..strikes], piece.prime, piece.level)
+}
+
+proof fn lacking_product_has_no_canon(
+  rhythm: Rhythm,
+  factors: [Int],
+  times: Int,
+  first: Piece,
+  second: Piece,
+) {
+  require lists_pieces(rhythm, true, factors), is_played_over(rhythm, times)
+  require primes_of(rhythm.beats.size / times) == [first.prime, second.prime]
+  require 0 <= first.level < multiplicity(first.prime, rhythm.cycle / times),
+    0 <= second.level < multiplicity(second.prime, rhythm.cycle / times)
   require factors.has(first.order()),
     factors.has(second.order()),
     not factors.has(first.order() * second.order())
   claim has_no_canon(rhythm) and not has_piece(rhythm.beats, first.order() * second.order())
 
-  level_is_listed(rhythm, factors, first.prime, first.level)
+  strikes = rhythm.beats.size / times
+  period = rhythm.cycle / times
+  order = first.order() * second.order()
+  prove primes_of(strikes)[0] == first.prime and primes_of(strikes)[1] == second.prime
+  prove is_prime(first.prime) and is_prime(second.prime) and first.prime < second.prime
+  pattern_has_the_level(rhythm, times, first)
+  pattern_has_the_level(rhythm, times, second)
 
   // The product divides the cycle, so it would have been listed if it divided the rhythm.
-  rest = rhythm.cycle / first.order()
-  primality.power_has_one_prime(first.prime, first.level + 1, second.prime)
-  primality.multiplicities_add(second.prime, first.order(), rest)
-  primality.power_divides(second.prime, second.level + 1, rest)
-  arithmetic.common_factor_cancels(first.order(), second.order(), rest)
+  product_divides(period, first, second)
+  arithmetic.divides_product(order, period, times)
+  prove divides(order, rhythm.cycle) and order <= rhythm.cycle
+  prove not has_piece(rhythm.beats, order)
+  one_lap_has_the_piece(rhythm.beats, strikes, period, times, order)
 
   prove every target: List<u8> { not is_canon(rhythm, target) } by {
     canon_is_a_tiling(rhythm, target)
-    t2.has_the_product(rhythm.beats, starts_of(target), rhythm.cycle, first, second)
+    one_lap_tiles(rhythm.beats, starts_of(target), strikes, period, times)
+    t2.has_the_product(rhythm.beats[..strikes], starts_of(target), period, first, second)
   }
 }
