@@ -16,3 +16,18 @@ expect_stop() {
 }
 
 expect_stop 'a million beats' 15 3 --cycle 1018081 --enter 1000000 $(seq 0 1009 1018080)
+
+# Each of these finds a canon well before its limit. Its voices enter side by side, anywhere in the
+# cycle, so that a long rest comes before or after them. With all of them named, the list ends.
+voices=641
+cycle=$((voices * voices))
+beats=$(seq 0 $voices $((cycle - 1)))
+for first in 0 $((cycle / 3)) $((cycle * 2 / 3)) $((cycle - voices)); do
+  for count in 1 100; do
+    expect_stop "$count from beat $first" 5 3 --cycle $cycle --time-limit 2s \
+      $(seq -f '--enter=%.0f' $first $((first + count - 1))) $beats
+  done
+
+  expect_stop "all from beat $first" 5 0 --cycle $cycle --time-limit 1m \
+    $(seq -f '--enter=%.0f' $first $((first + voices - 1))) $beats
+done
