@@ -12,7 +12,8 @@ None.
 6. A grid has one row for each voice, which is my rhythm, starting at that voice's entry.
 7. Each cyclotomic factor of my cycle is listed once, and in the right list.
 8. If `--max` tells me that there are more canons, there are, and they fit my `--enter` beats.
-9. A search that can't finish stops at my time limit, or soon after it, whatever my other options.
+9. A search that can't finish stops at my time limit, or soon after it, whatever my other options,
+   and whichever beats I name.
 10. If my output is lost, I'm told so, and the search stops.
 11. In a cycle of up to 1,024 beats, if my rhythm has a canon, I'm shown one within a second, unless
     I set a shorter time limit or give more than one `--enter`.

@@ -221,7 +221,7 @@ cyclotomic, laps (repeats of a pattern), dilation (Tijdeman's theorem), prime_po
   the real clock, with 2 to 1,024 voices.
 - That a search stops at its time limit, which is ten seconds by default. That's tested exactly on a
   fake clock, and to within three seconds on the real one, with up to 50,000 strikes or a billion
-  beats.
+  beats. With `--enter` beats early or late in up to a million, it's tested to within five.
 - That a canon with named entries is shown in its earliest rotation that fits, and that a verdict from
   the strikes or the factors comes before one on the entries. Both are tried for every rhythm and all
   entries in cycles of up to 8 beats. That a collision is reported at once is tested on the real clock.

@@ -45,6 +45,10 @@ pub fn earliest_rotation(entries: [u8], named: [Int] = []) -> List<u8> {
   var best = 0
   for shift in 1..size {
     turned = twice[shift..shift + size]
+
+    // A comparison can run the length of the cycle, and the clock isn't watched here. This leaves
+    // one for each voice, which is far less work than to print the grid.
+    if named.first() is some(beat) and turned[beat] != hit { continue }
     if twice[best..best + size] < turned and named.all(beat => turned[beat] == hit) { best = shift }
   }
 
