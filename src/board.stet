@@ -1,9 +1,7 @@
 // The counts that tell a search which beats are still silent, and where a voice could still enter.
 part proofs/board
 
-import ./canon { is_canon }
-import ./clashes { has_voices_apart, is_clash, lists_clashes }
-import ./entries { hit }
+import ./clashes { lists_clashes }
 import ./guide { Guide }
 import ./rhythm { Rhythm, beat_after, distance, steps_between }
 

@@ -10,7 +10,7 @@ import ./obstacles { canon_is_a_tiling, starts_of }
 import ./rhythm { Cycle, Rhythm, distance, steps_between }
 import ./theory/arithmetic { divides }
 import ./theory/dilation { scaled }
-import ./theory/primality { is_coprime, is_prime, is_prime_factor }
+import ./theory/primality { is_coprime, is_prime_factor }
 import ./theory/strands
 import ./theory/tiling
 
@@ -33,7 +33,7 @@ pub spec fn is_ruled_out(rhythm: Rhythm, steps: Int) -> Bool {
   }
 }
 
-pub spec fn has_voices_apart(target: [u8], steps: Int) -> Bool {
+spec fn has_voices_apart(target: [u8], steps: Int) -> Bool {
   any first in 0..target.size {
     any second in 0..target.size {
       first != second

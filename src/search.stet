@@ -7,7 +7,7 @@
 // clock.
 part proofs/search
 
-import ./board { Board, Choice, canon_is_not_blocked, collide, collision_is_blocked }
+import ./board { Board, Choice, collide, collision_is_blocked }
 import ./canon { is_canon, is_struck, plays }
 import ./clashes { Clashes }
 import ./entries { has_entries, hit, rest }

@@ -5,8 +5,8 @@ proof fn odd_is_coprime(factor: Int, cycle: Cycle) {
   require factor >= 1, factor % 2 == 1, cycle.is_power_of_two(), cycle <= max_cycle_with_multiples
   claim is_coprime(factor, cycle)
 
+  // So 2 is the cycle's only prime.
   prove divides(cycle, Int(2).power(10))
-  prove is_prime(2)
   prove every prime in 2..=factor {
     not (is_prime_factor(prime, factor) and divides(prime, cycle))
   } by {
@@ -55,18 +55,6 @@ proof fn canon_lacks_the_multiple(rhythm: Rhythm, target: [u8], steps: Int, fact
       }
     }
   } by {
-    gaps_agree(cycle, factor, high, low, first, second)
     strands.no_gap_is_shared(starts, spread, cycle, first, second, factor * low, factor * high)
   }
-}
-
-proof fn gaps_agree(cycle: Int, factor: Int, high: Int, low: Int, first: Int, second: Int) {
-  spec steps = steps_between(low, high, cycle)
-
-  require cycle >= 1, steps * factor % cycle == steps_between(first, second, cycle)
-
-  claim divides(cycle, second - first - (factor * high - factor * low))
-
-  laps = Int(low > high) * factor - Int(first > second) - steps * factor / cycle
-  arithmetic.divides_multiple(cycle, laps, second - first - (factor * high - factor * low))
 }

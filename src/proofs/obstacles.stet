@@ -104,11 +104,9 @@ proof fn product_divides(number: Int, first: Piece, second: Piece) {
 
   primality.power_divides(first.prime, first.level + 1, number)
   rest = number / first.order()
-  prove first.order() >= 2 and second.order() >= 2 and rest >= 1 and number == first.order() * rest
   primality.power_has_one_prime(first.prime, first.level + 1, second.prime)
   primality.multiplicities_add(second.prime, first.order(), rest)
   primality.power_divides(second.prime, second.level + 1, rest)
-  arithmetic.common_factor_cancels(first.order(), second.order(), rest)
 }
 
 proof fn pattern_has_the_level(rhythm: Rhythm, times: Int, piece: Piece) {
@@ -143,16 +141,14 @@ proof fn lacking_product_has_no_canon(
   strikes = rhythm.beats.size / times
   period = rhythm.cycle / times
   order = first.order() * second.order()
-  prove primes_of(strikes)[0] == first.prime and primes_of(strikes)[1] == second.prime
-  prove is_prime(first.prime) and is_prime(second.prime) and first.prime < second.prime
+
+  // The pattern has both pieces, since its repeats do.
   pattern_has_the_level(rhythm, times, first)
   pattern_has_the_level(rhythm, times, second)
 
   // The product divides the cycle, so it would have been listed if it divided the rhythm.
   product_divides(period, first, second)
   arithmetic.divides_product(order, period, times)
-  prove divides(order, rhythm.cycle) and order <= rhythm.cycle
-  prove not has_piece(rhythm.beats, order)
   one_lap_has_the_piece(rhythm.beats, strikes, period, times, order)
 
   prove every target: List<u8> { not is_canon(rhythm, target) } by {

@@ -23,17 +23,12 @@ proof fn landings_by_lap(points: [Int], size: Int, period: Int, laps: Int, order
   if laps > 1 {
     start = size * (laps - 1)
     shift = (laps - 1) * period
-    prove size <= start and start + size == points.size
     landings_by_lap(points[..start], size, period, laps - 1, order, beat)
-    prove points[..start][..size] == points[..size]
     prove every i in 0..size { points[start + i] == points[i] + shift } by {
       point_in_lap(points, size, period, laps, laps - 1, i)
     }
 
-    prove points == points[..start] + points[..size].map(point => point + shift)
     shifted_landings(points[..start], points[..size], shift, order, beat)
-  } else {
-    prove points[..size] == points
   }
 }
 
@@ -57,20 +52,13 @@ pub proof fn one_lap_tiles(points: [Int], offsets: [Int], size: Int, period: Int
   pattern = points[..size]
   tiling.roles_can_swap(points, offsets, period * laps)
   prove every beat in 0..period { cover(offsets, pattern, period, beat) == 1 } by {
-    tiling.covers_any_beat(offsets, points, period * laps, beat)
     prove every offset in offsets {
       landings(pattern, period, beat - offset) == landings(points, period * laps, beat - offset)
     } by {
       landings_by_lap(points, size, period, laps, period * laps, beat - offset)
       tiling.landings_fold(pattern, period, laps, beat - offset)
     }
-
-    unfold cover(offsets, pattern, period, beat)
-    unfold cover(offsets, points, period * laps, beat)
   }
-
-  unfold tiles(offsets, pattern, period)
-  tiling.roles_can_swap(offsets, pattern, period)
 }
 
 proof fn laps_multiply_remainder(
@@ -96,7 +84,6 @@ proof fn laps_multiply_remainder(
     each = landings(pattern, order, exponent)
     landings_by_lap(points, size, period, laps, order, exponent)
     prove every lap in 0..laps { landings(pattern, order, exponent - lap * period) == each } by {
-      arithmetic.divides_product(order, period, lap)
       tiling.landings_repeat(pattern, order, exponent, exponent - lap * period)
     }
 
@@ -119,7 +106,4 @@ pub proof fn one_lap_has_the_piece(points: [Int], size: Int, period: Int, laps: 
   } by {
     laps_multiply_remainder(points, size, period, laps, order, primes_of(order), exponent)
   }
-
-  unfold has_piece(points, order)
-  unfold has_piece(points[..size], order)
 }
