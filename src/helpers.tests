@@ -5,7 +5,7 @@ import ./polynomial { Polynomial }
 import ./primes { divisors }
 import ./rhythm { Rhythm }
 import ./search { Search }
-import ./solver { Timer }
+import ./timer { Timer }
 
 // A timer that's up once it has been asked so many times.
 pub data Countdown { looks_left: Int }

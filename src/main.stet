@@ -5,7 +5,8 @@ import ./entries { has_entries }
 import ./nearest { find_nearest }
 import ./report
 import ./rhythm { Cycle, Rhythm, are_rising, sorted_beats }
-import ./solver { CanonLimit, Findings, OutputLost, Timer, Verdict, solve }
+import ./solver { CanonLimit, Findings, OutputLost, Verdict, solve }
+import ./timer { Timer }
 
 // Finds the entries at which copies of a rhythm strike every beat of a cycle exactly once.
 data Options {

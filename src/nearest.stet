@@ -9,9 +9,10 @@ import ./obstacles
 import ./offers { Offer, put_in_order }
 import ./rhythm { Rhythm }
 import ./sieve { Sieve }
-import ./solver { CanonLimit, OutOfTime, Timer, first_canon }
+import ./solver { CanonLimit, first_canon }
 import ./theory/arithmetic { divides }
 import ./theory/primality { is_prime }
+import ./timer { OutOfTime, Timer, stop_if_time_is_up }
 
 pub type Nearest =
   | prime_cycle  // Only one strike or every beat makes a canon.
@@ -275,7 +276,7 @@ fn Quota.after_rest(self, is_mine: Bool) -> Quota? {
 }
 
 fn try_rhythm(edit offers: List<Offer>, mine: Rhythm, sieve: Sieve, rhythm: Rhythm) {
-  if Timer.is_up() { fail OutOfTime {} }
+  stop_if_time_is_up()
   if sieve.rules_out(rhythm) { return }
   if first_canon(rhythm) is some(entries) { offers.push(Offer(mine, rhythm, entries)) }
 }

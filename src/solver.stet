@@ -13,13 +13,9 @@ import ./primes { divisors }
 import ./rhythm { Rhythm, are_rising, beat_after, steps_between }
 import ./search { Search }
 import ./theory/cyclotomic { has_piece }
-
-pub port Timer {
-  is_up() -> Bool
-}
+import ./timer { OutOfTime, Timer, stop_if_time_is_up }
 
 pub data OutputLost { reason: FsError }
-pub data OutOfTime {}
 
 // Receives results as they're found, since a rhythm can have millions of canons.
 pub port Findings {
@@ -109,11 +105,11 @@ pub fn solve(rhythm: Rhythm, named: [Int], max_canons: CanonLimit?) -> Verdict {
   // Time is never blamed for the end of a list that has all that was asked for.
   claim if succeeds and result is :out_of_time(total) { max_canons != total }
 
-  (dividing, others) = sort_pieces(rhythm) else return :out_of_time(0)
+  (dividing, others) = sort_pieces(rhythm) catch OutOfTime(_) { return :out_of_time(0) }
   Findings.factors(dividing, others)
   if find_obstacle(rhythm, dividing) is some(obstacle) { return :obstructed(obstacle) }
 
-  collides = has_collision(rhythm, named) else return :out_of_time(0)
+  collides = has_collision(rhythm, named) catch OutOfTime(_) { return :out_of_time(0) }
   if collides { return :entries_ruled_out(named) }
   list_canons(rhythm, dividing, named, max_canons)
 }
@@ -125,10 +121,10 @@ pub fn first_canon(rhythm: Rhythm) -> List<u8>? {
     if result is some(canon) { is_canon(rhythm, canon) } else { has_no_canon(rhythm) }
   }
 
-  (dividing, _) = sort_pieces(rhythm) else fail OutOfTime {}
+  (dividing, _) = sort_pieces(rhythm)
   if find_obstacle(rhythm, dividing) is not none { return none }
 
-  clashes = find_clashes(rhythm) else fail OutOfTime {}
+  clashes = find_clashes(rhythm)
   var search = Search(clashes, Guide(rhythm, dividing), [0])
   while not Timer.is_up() {
     invariant identical(search.rhythm(), rhythm)
@@ -155,11 +151,11 @@ pub fn first_canon(rhythm: Rhythm) -> List<u8>? {
   fail OutOfTime {}
 }
 
-// Returns the orders of the pieces that divide the rhythm, and of the others, unless time runs out.
-fn sort_pieces(rhythm: Rhythm) -> (List<Int>, List<Int>)? {
-  claim (result is none) == (Timer.is_up() returned true)
-  claim if result is some(lists) {
-    lists_pieces(rhythm, true, lists.0) and lists_pieces(rhythm, false, lists.1)
+// Returns the orders of the pieces that divide the rhythm, and of the others.
+fn sort_pieces(rhythm: Rhythm) -> (List<Int>, List<Int>) {
+  claim fails == (Timer.is_up() returned true)
+  claim if succeeds {
+    lists_pieces(rhythm, true, result.0) and lists_pieces(rhythm, false, result.1)
   }
 
   polynomial = Polynomial(rhythm.beats)
@@ -172,7 +168,7 @@ fn sort_pieces(rhythm: Rhythm) -> (List<Int>, List<Int>)? {
     invariant dividing == orders[..done].filter(each => has_piece(rhythm.beats, each))
     invariant others == orders[..done].filter(each => not has_piece(rhythm.beats, each))
 
-    if Timer.is_up() { return none }
+    stop_if_time_is_up()
     if polynomial.has_cyclotomic_factor(order) { dividing.push(order) } else { others.push(order) }
   }
 
@@ -185,12 +181,12 @@ spec fn any_collide(rhythm: Rhythm, named: [Int]) -> Bool {
   }
 }
 
-// Says whether two of the named voices strike some beat together, unless time runs out. The search
-// would find that too, but only after it had compared every two strikes and laid out the cycle.
-fn has_collision(rhythm: Rhythm, named: [Int]) -> Bool? {
+// Says whether two of the named voices strike some beat together. The search would find that too,
+// but only after it had compared every two strikes and laid out the cycle.
+fn has_collision(rhythm: Rhythm, named: [Int]) -> Bool {
   proved require are_rising(rhythm.cycle, named)
-  claim (result is none) == (Timer.is_up() returned true)
-  claim if result is some(collides) { collides == any_collide(rhythm, named) }
+  claim fails == (Timer.is_up() returned true)
+  claim if succeeds { result == any_collide(rhythm, named) }
 
   var struck = Set<Int>()
   for done, entry in named {
@@ -198,7 +194,7 @@ fn has_collision(rhythm: Rhythm, named: [Int]) -> Bool? {
       struck.has(beat) == any j in 0..done { rhythm.strikes(named[j], beat) }
     }
 
-    if Timer.is_up() { return none }
+    stop_if_time_is_up()
     for i, steps in rhythm.beats {
       invariant every beat in 0..rhythm.cycle {
         earlier = any j in 0..done { rhythm.strikes(named[j], beat) }
@@ -213,14 +209,13 @@ fn has_collision(rhythm: Rhythm, named: [Int]) -> Bool? {
   false
 }
 
-// Returns none if time runs out.
-fn find_clashes(rhythm: Rhythm) -> Clashes? {
-  claim (result is none) == (Timer.is_up() returned true)
-  claim if result is some(found) { identical(found.rhythm, rhythm) and found.is_complete() }
+fn find_clashes(rhythm: Rhythm) -> Clashes {
+  claim fails == (Timer.is_up() returned true)
+  claim if succeeds { identical(result.rhythm, rhythm) and result.is_complete() }
 
   var clashes = Clashes(rhythm)
   while not clashes.is_complete() {
-    if Timer.is_up() { return none }
+    stop_if_time_is_up()
     clashes.step()
   }
 
@@ -230,7 +225,7 @@ fn find_clashes(rhythm: Rhythm) -> Clashes? {
 fn list_canons(rhythm: Rhythm, dividing: [Int], named: [Int], max_canons: CanonLimit?) -> Verdict {
   proved require are_rising(rhythm.cycle, named)
 
-  clashes = find_clashes(rhythm) else return :out_of_time(0)
+  clashes = find_clashes(rhythm) catch OutOfTime(_) { return :out_of_time(0) }
 
   // Any canon can be rotated to have a voice on beat 0.
   fixed: List<Int> = if named.is_empty() { [0] } else { copy named }
