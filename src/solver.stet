@@ -1,17 +1,13 @@
 // Takes a rhythm through the division and the search, and reaches a verdict.
-part proofs/solver
-
 import system { FsError }
 import ./board { collide }
-import ./canon { fits, has_no_canon, is_canon, no_canon_fits, rotating_keeps_a_canon }
-import ./clashes { Clashes }
-import ./entries { Catalog, earliest_rotation, has_entries, hit, is_rotation }
-import ./guide { Guide }
+import ./canon { fits, has_no_canon, is_canon, no_canon_fits }
+import ./entries { has_entries, is_rotation }
+import ./listing { Listing }
 import ./obstacles { Obstacle, find_obstacle, lists_pieces }
 import ./polynomial { Polynomial }
 import ./primes { divisors }
 import ./rhythm { Rhythm, are_rising, beat_after, steps_between }
-import ./search { Search }
 import ./theory/cyclotomic { has_piece }
 import ./timer { OutOfTime, Timer, stop_if_time_is_up }
 
@@ -54,7 +50,7 @@ pub fn solve(rhythm: Rhythm, named: [Int], max_canons: CanonLimit?) -> Verdict {
   claim if succeeds and result is :nothing_fits { named.is_empty() }
 
   // Named voices that collide get no search.
-  claim if any_collide(rhythm, named) { list_canons never called }
+  claim if any_collide(rhythm, named) { Listing.new never called }
 
   // Each piece of x^n - 1 apart from Φ1 is in the right list, and nothing else is in either.
   claim before Findings.factors(shown_dividing, shown_others) {
@@ -107,11 +103,12 @@ pub fn solve(rhythm: Rhythm, named: [Int], max_canons: CanonLimit?) -> Verdict {
 
   (dividing, others) = sort_pieces(rhythm) catch OutOfTime(_) { return :out_of_time(0) }
   Findings.factors(dividing, others)
-  if find_obstacle(rhythm, dividing) is some(obstacle) { return :obstructed(obstacle) }
-
-  collides = has_collision(rhythm, named) catch OutOfTime(_) { return :out_of_time(0) }
-  if collides { return :entries_ruled_out(named) }
-  list_canons(rhythm, dividing, named, max_canons)
+  prospect = prospect_of(rhythm, dividing, named) catch OutOfTime(_) { return :out_of_time(0) }
+  match take prospect {
+    :obstructed(obstacle) => :obstructed(obstacle)
+    :voices_collide => :entries_ruled_out(named)
+    :open(listing) => list_canons(listing, max_canons)
+  }
 }
 
 // Returns the canon that `solve` lists first, or none if the rhythm is impossible.
@@ -122,33 +119,19 @@ pub fn first_canon(rhythm: Rhythm) -> List<u8>? {
   }
 
   (dividing, _) = sort_pieces(rhythm)
-  if find_obstacle(rhythm, dividing) is not none { return none }
+  var prospect = prospect_of(rhythm, dividing, [])
+  if edit prospect is :open(listing) { listing.next_canon() } else { none }
+}
 
-  clashes = find_clashes(rhythm)
-  var search = Search(clashes, Guide(rhythm, dividing), [0])
-  while not Timer.is_up() {
-    invariant identical(search.rhythm(), rhythm)
-    invariant search.fixed == [0]
-    invariant not (Timer.is_up() returned true)
-    invariant every target: List<u8> {
-      if is_canon(rhythm, target) and target[0] == hit { search.is_ahead(target) }
-    }
+// What's known before any search: that there's no canon to find, or else where to look.
+type Prospect = obstructed(Obstacle) | voices_collide | open(Listing)
 
-    match search.step() {
-      :searching => {}
-      :finished => {
-        proof starting_on_zero_is_enough(rhythm, Catalog())
-        return none
-      }
-      :found(found) => {
-        earliest = earliest_rotation(found)
-        proof rotating_keeps_a_canon(rhythm, found, earliest)
-        return earliest
-      }
-    }
-  }
+fn prospect_of(rhythm: Rhythm, dividing: [Int], named: [Int]) -> Prospect {
+  proved require lists_pieces(rhythm, true, dividing) and are_rising(rhythm.cycle, named)
 
-  fail OutOfTime {}
+  if find_obstacle(rhythm, dividing) is some(obstacle) { return :obstructed(obstacle) }
+  if has_collision(rhythm, named) { return :voices_collide }
+  :open(Listing(rhythm, dividing, named))
 }
 
 // Returns the orders of the pieces that divide the rhythm, and of the others.
@@ -209,62 +192,33 @@ fn has_collision(rhythm: Rhythm, named: [Int]) -> Bool {
   false
 }
 
-fn find_clashes(rhythm: Rhythm) -> Clashes {
-  claim fails == (Timer.is_up() returned true)
-  claim if succeeds { identical(result.rhythm, rhythm) and result.is_complete() }
+fn list_canons(take listing: Listing, max_canons: CanonLimit?) -> Verdict {
+  proved require listing.catalog.listed.is_empty()
 
-  var clashes = Clashes(rhythm)
-  while not clashes.is_complete() {
-    stop_if_time_is_up()
-    clashes.step()
-  }
-
-  clashes
-}
-
-fn list_canons(rhythm: Rhythm, dividing: [Int], named: [Int], max_canons: CanonLimit?) -> Verdict {
-  proved require are_rising(rhythm.cycle, named)
-
-  clashes = find_clashes(rhythm) catch OutOfTime(_) { return :out_of_time(0) }
-
-  // Any canon can be rotated to have a voice on beat 0.
-  fixed: List<Int> = if named.is_empty() { [0] } else { copy named }
-  var search = Search(clashes, Guide(rhythm, dividing, fixed[0]), fixed)
-  var catalog = Catalog(named), count = 0
-  while not Timer.is_up() {
-    invariant identical(search.rhythm(), rhythm)
+  var count = 0
+  loop {
+    invariant identical(listing.rhythm(), (old listing).rhythm())
     invariant not (Timer.is_up() returned true)
-    invariant search.fixed == fixed and catalog.named == named
-    invariant count == catalog.listed.size
+    invariant listing.catalog.named == (old listing).catalog.named
+    invariant count == listing.catalog.listed.size
     invariant count == Findings.canon.calls.size
     invariant if max_canons is some(most) { count <= most }
-    invariant every Findings.canon(_, shown) returned _ { catalog.listed.has(shown) }
-    invariant every listed in catalog.listed {
+    invariant every Findings.canon(_, shown) returned _ { listing.catalog.listed.has(shown) }
+    invariant every listed in listing.catalog.listed {
       any Findings.canon(_, shown) returned _ { shown == listed }
     }
 
-    invariant every target: List<u8> {
-      if fits(rhythm, fixed, target) { search.is_ahead(target) or catalog.covers(target) }
+    next = listing.next_canon() catch OutOfTime(_) {
+      return if max_canons == count { :enough_maybe_all(count) } else { :out_of_time(count) }
     }
 
-    match search.step() {
-      :searching => {}
-      :finished => {
-        if named.is_empty() {
-          proof starting_on_zero_is_enough(rhythm, catalog)
-        }
-
-        if count > 0 { return :all_listed(count) }
-        return if named.is_empty() { :nothing_fits } else { :entries_ruled_out(named) }
-      }
-      :found(found) => if catalog.add(found) is some(added) {
-        proof rotating_keeps_a_canon(rhythm, found, added)
-        if max_canons == count { return :enough(count) }
-        count += 1
-        Findings.canon(count, added)
-      }
-    }
+    canon = next else break
+    if max_canons == count { return :enough(count) }
+    count += 1
+    Findings.canon(count, canon)
   }
 
-  if max_canons == count { :enough_maybe_all(count) } else { :out_of_time(count) }
+  if count > 0 { return :all_listed(count) }
+  named = listing.catalog.named
+  if named.is_empty() { :nothing_fits } else { :entries_ruled_out(named) }
 }

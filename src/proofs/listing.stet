@@ -1,6 +1,6 @@
 // With no entry named, the search only looks for canons with a voice on beat 0, and every canon is
 // a rotation of one.
-part of solver
+part of listing
 
 proof fn starting_on_zero_is_enough(rhythm: Rhythm, catalog: Catalog) {
   require every target: List<u8> {
