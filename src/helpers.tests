@@ -7,6 +7,13 @@ import ./rhythm { Rhythm }
 import ./search { Search }
 import ./timer { Timer }
 
+// In a cycle of 60, this rhythm has no canon, and only a full search shows it. It meets condition
+// T1 and fails T2, but T2 can't be used, since its 30 strikes have three prime factors.
+pub const left_to_the_search: List<Int> = [
+  0, 1, 2, 3, 4, 5, 6, 7, 8, 9, 10, 11, 12, 13, 14, 17, 18, 19, 20, 21, 22, 23, 24, 25, 26, 27, 28,
+  29, 30, 31,
+]
+
 // A timer that's up once it has been asked so many times.
 pub data Countdown { looks_left: Int }
 

@@ -1,7 +1,7 @@
 import random
 import ./drawn
 import ./entries { entry_beats }
-import ./helpers { Countdown }
+import ./helpers { Countdown, left_to_the_search }
 import ./model
 
 type Collector { canons: List<List<Int>> = [] }
@@ -116,12 +116,6 @@ fn verdict_after_timeouts(rhythm: Rhythm, named: [Int] = []) -> Verdict {
     looks += 1
   }
 }
-
-// Its 30 strikes have three prime factors, and it meets the first condition but not the second.
-const left_to_the_search: List<Int> = [
-  0, 1, 2, 3, 4, 5, 6, 7, 8, 9, 10, 11, 12, 13, 14, 17, 18, 19, 20, 21, 22, 23, 24, 25, 26, 27, 28,
-  29, 30, 31,
-]
 
 test "running out of time at any moment gives no other verdict" {
   expect verdict_after_timeouts(Rhythm(12, [0, 6])) == :all_listed(6)
