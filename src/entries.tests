@@ -15,7 +15,7 @@ test "the earliest rotation is the model's first" (first: Bool, others: List<Boo
     == model.first_rotation(entries.size, entry_beats(entries))
 }
 
-test "and so is the earliest that keeps some named entries" {
+test "the earliest rotation that keeps some named entries is the model's first" {
   size = each(1..=8)
   for pattern in 1..(1 << size) {
     entries = pattern_of(List.filled_by(size, beat => ((pattern >> beat) & 1) == 1))

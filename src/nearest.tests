@@ -24,12 +24,12 @@ fn expect_as_modeled(cycle: Int, mine: [Int]) {
   }
 }
 
-test "agrees with the model, for every impossible rhythm in a short cycle" {
+test "the offers are the model's, for every impossible rhythm in a short cycle" {
   cycle = each(1..=10)
   for pattern in 1..(1 << cycle) { expect_as_modeled(cycle, model.beats_of(pattern)) }
 }
 
-test "and for drawn ones in longer cycles" {
+test "the offers are the model's, for drawn rhythms in 12 to 16 beats" {
   cycle = each(12, 14, 15, 16)
   var rng = random.new(cycle)
   for _ in 0..20 {
@@ -71,6 +71,6 @@ test "whenever time runs out, what's listed is among the nearest, in order and w
   expect counts == [0, 1, 2, 3, 4]
 }
 
-test "a prime cycle needs no time" {
+test "it takes no time to say that a prime cycle has no offers" {
   expect run(Rhythm(each(3, 7, 1021), [0, 1]), looks: 0) is :prime_cycle
 }

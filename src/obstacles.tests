@@ -35,7 +35,7 @@ test "in a short cycle, a rhythm has an obstacle exactly when it has no canon" {
 }
 
 // Six is the first number of strikes with two prime factors.
-test "the same holds for every rhythm of six strikes in 24 beats" {
+test "six strikes in 24 beats have an obstacle exactly when they have no canon" {
   for pattern in 1..(1 << 24) by 2 {
     if u32(pattern).count_ones() != 6 { continue }
     beats = model.beats_of(pattern)
@@ -113,7 +113,7 @@ fn rhythm_lacking_a_product(edit rng: random.Rng, cycle: Int, strikes: Int) -> L
   }
 }
 
-test "and for drawn rhythms in longer ones, with any repeats in up to 1,024 beats" (seed: Int) {
+test "repeats in up to 1,024 beats have an obstacle just if the drawn rhythm does" (seed: Int) {
   var rng = random.new(seed)
   (cycle, strikes) = each((24, 6), (30, 6), (36, 12), (40, 10), (45, 15), (72, 6), (96, 6))
   expect_same_for_repeats(cycle, rhythm_lacking_a_product(edit rng, cycle, strikes), 1024)

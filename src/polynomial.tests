@@ -9,7 +9,7 @@ fn from_coefficients(coefficients: [Int]) -> Polynomial {
 expect cyclotomic(12) == [1, 0, -1, 0, 1]
 expect cyclotomic(105)[7] == -2
 
-test "agrees with long division, for every rhythm within 12 beats" {
+test "the test for a factor agrees with long division, for every rhythm within 12 beats" {
   for order in 1..=20 {
     divisor = cyclotomic(order)
     for pattern in 1..(1 << 12) {

@@ -1,4 +1,4 @@
-test "agrees with trying every number" {
+test "the divisors and prime factors are those found by trying every number" {
   for number in 1..=500 {
     expected = List.filled_by(number, i => i + 1).filter(divisor => number % divisor == 0)
     expect divisors(number) == expected

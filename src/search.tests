@@ -19,7 +19,7 @@ expect all_canons(1, [0]) == [[0]]
 expect all_canons(8, [0, 4]) == [[0, 1, 2, 3], [0, 1, 3, 6]]
 expect all_canons(12, [0, 1, 3]) == []
 
-test "finds just what the model finds, for every rhythm in a short cycle" {
+test "the search finds just what the model finds, for every rhythm in a short cycle" {
   cycle = each(1..=14)
   for pattern in 1..(1 << cycle) {
     beats = model.beats_of(pattern)

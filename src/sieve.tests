@@ -8,7 +8,7 @@ fn is_ruled_out(cycle: Int, beats: [Int]) -> Bool {
   Sieve(cycle, beats.size).rules_out(Rhythm(cycle, beats))
 }
 
-test "rules out just what division does by the number of voices, in a short cycle" {
+test "the sieve rules out just what division does by the number of voices, in a short cycle" {
   cycle = each(1..=16)
   for pattern in 1..(1 << cycle) {
     beats = model.beats_of(pattern)
@@ -18,7 +18,7 @@ test "rules out just what division does by the number of voices, in a short cycl
   }
 }
 
-test "lets a rhythm with a canon through, in a long cycle" (seed: Int) {
+test "the sieve lets a rhythm with a canon through, in a long cycle" (seed: Int) {
   var rng = random.new(seed)
   for cycle in [256, 360, 729, 900, 1024] {
     expect not is_ruled_out(cycle, drawn.rhythm_with_a_canon(edit rng, cycle))

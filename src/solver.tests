@@ -26,7 +26,7 @@ fn run(
   (verdict, collector.canons.sorted())
 }
 
-test "agrees with the model, for every rhythm in a short cycle" {
+test "the canons and the verdict are the model's, for every rhythm in a short cycle" {
   cycle = each(1..=12)
   for pattern in 1..(1 << cycle) {
     beats = model.beats_of(pattern)
@@ -92,7 +92,7 @@ test "lists the canons that fit, for every rhythm and all named entries in a sho
   }
 }
 
-test "and for up to three named entries, with drawn rhythms in longer ones" (seed: Int) {
+test "lists the canons that fit up to three named entries, for drawn rhythms" (seed: Int) {
   var rng = random.new(seed)
   for cycle in [12, 16, 18] {
     beats = drawn.rhythm_with_a_canon(edit rng, cycle)
@@ -124,7 +124,7 @@ test "running out of time at any moment gives no other verdict" {
   expect model.canons(60, left_to_the_search) == []
 }
 
-test "nor does it with named entries" {
+test "running out of time at any moment gives no other verdict on the named entries" {
   expect verdict_after_timeouts(Rhythm(16, [0, 6, 10, 12]), [2, 7]) == :all_listed(1)
   expect verdict_after_timeouts(Rhythm(12, [0, 1, 5]), [0, 2]) == :entries_ruled_out([0, 2])
   expect verdict_after_timeouts(Rhythm(12, [0, 6]), [1, 7]) == :entries_ruled_out([1, 7])
@@ -161,14 +161,14 @@ test "in every cycle of up to 1,024 beats, a rhythm that has a canon gets one pr
   expect_prompt_canon(cycle, drawn.rhythm_with_a_canon(edit rng, cycle))
 }
 
-test "and so do many more, in the cycles that have the most factors" (seed: Int) {
+test "many drawn rhythms get a canon promptly, in the cycles with the most factors" (seed: Int) {
   var rng = random.new(seed)
   for cycle in [256, 360, 512, 729, 840, 900, 1024] {
     expect_prompt_canon(cycle, drawn.rhythm_with_a_canon(edit rng, cycle))
   }
 }
 
-test "and so does one that has to fit one named entry" {
+test "in every cycle of up to 1,024 beats, a canon that fits one named entry comes promptly" {
   cycle = each(1..=1024)
   var rng = random.new(-cycle)
   expect_prompt_canon(cycle, drawn.rhythm_with_a_canon(edit rng, cycle), [rng.below(cycle)])
@@ -176,7 +176,7 @@ test "and so does one that has to fit one named entry" {
 
 // This is Szabó's construction, which can't be grown from a shorter cycle as the drawn ones are. It
 // takes every 30th beat, and moves two of them by 225, three by 100 and five by 36.
-test "and so does one that no shorter canon leads to" {
+test "a rhythm that no shorter canon leads to gets a canon promptly" {
   expect_prompt_canon(900, [
     60, 66, 90, 120, 150, 225, 240, 246, 270, 280, 300, 330, 360, 420, 426, 510, 540, 580, 600, 606,
     630, 660, 675, 690, 720, 786, 810, 840, 870, 880,
@@ -210,7 +210,7 @@ test "in a power of two, any number of a canon's voices get a canon promptly" (s
 }
 
 // A search is likeliest to lose its way with many voices to place, and few of them given.
-test "and so do two or three of them, for hundreds of sparse rhythms in the longest cycles" {
+test "in 512 or 1,024 beats, two or three of a sparse canon's voices get a canon promptly" {
   var rng = random.new(each(0..150))
   cycle = each(512, 1024)
   var canon = drawn.any_canon(edit rng, cycle)
@@ -219,7 +219,7 @@ test "and so do two or three of them, for hundreds of sparse rhythms in the long
   expect has_prompt_canon_with(cycle, canon.beats, named)
 }
 
-test "and any voices that don't collide get a canon or the verdict promptly" (seed: Int) {
+test "in a power of two, voices that don't collide get a prompt canon or verdict" (seed: Int) {
   var rng = random.new(seed)
   for cycle in powers_of_two {
     beats = drawn.rhythm_with_a_canon(edit rng, cycle)
@@ -247,7 +247,7 @@ test "the first canon is the one that's listed first, for every rhythm in a shor
   }
 }
 
-test "and for drawn rhythms in longer ones" (seed: Int) {
+test "the first canon is the one that's listed first, for drawn rhythms" (seed: Int) {
   var rng = random.new(seed)
   for cycle in [24, 30, 32, 72, 256] {
     rhythm = Rhythm(cycle, drawn.rhythm_with_a_canon(edit rng, cycle))
