@@ -9,6 +9,7 @@ test "refuses what isn't a rhythm" with scenarios {
     expect_refusal("-c 8 1 8", "beat 8 is outside the cycle, which runs from 0 to 7")
     expect_refusal("-c 8 -1", "beat -1 is outside the cycle, which runs from 0 to 7")
     expect_refusal("-c 8 2 2", "beat 2 is given twice")
+    expect_refusal("--cycle 8 2 5 2", "beat 2 is given twice")
     expect_refusal("-c 0 0", "--cycle must be 1 to 281474976710656")
   })
 }

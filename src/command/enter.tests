@@ -1,5 +1,6 @@
 // --enter, for voices that are already playing.
 import server/scenarios { CommandResult, run_command }
+import ../helpers { left_to_the_search }
 import ../main {
   expect_ending, expect_output, expect_refusal, listed_entries, run_timed, spaced, with_tool,
 }
@@ -76,6 +77,35 @@ test "--enter lists the canons that fit around the named voices" with scenarios 
   })
 }
 
+test "--enter shows each canon in its earliest rotation that fits" with scenarios {
+  with_tool(() => {
+    expect_output(run_command("--cycle 8 --enter 2 --enter 1 0 4"), 0, """
+      Rhythm:      0 4 in a cycle of 8
+      Polynomial:  1 + x^4
+      Must enter:  1 2
+      Cyclotomic factors of x^8 - 1, apart from Φ1:
+        that divide it:  Φ8
+        that don't:      Φ2 Φ4
+
+      Canon 1: enter on 0 1 2 3
+           01234567
+        0  x...x...
+        1  .x...x..
+        2  ..x...x.
+        3  ...x...x
+
+      Canon 2: enter on 1 2 4 7
+           01234567
+        1  .x...x..
+        2  ..x...x.
+        4  x...x...
+        7  ...x...x
+
+      That's all 2 canons, apart from their rotations.
+      """)
+  })
+}
+
 test "a lone named voice gets its canon" with scenarios {
   with_tool(() => {
     expect_output(run_command("--cycle 4 --enter 3 0 2"), 0, """
@@ -143,6 +173,21 @@ test "--enter leaves a verdict from the factors as it is" with scenarios {
       No canon is possible in a cycle of 12.
       The rhythm's polynomial isn't divisible by Φ3, so the entries' has to be.
       That takes a multiple of 3 voices, but the cycle has room for exactly 4.
+      """)
+  })
+}
+
+test "with --enter, a full search rules out the entries, and not the rhythm" with scenarios {
+  with_tool(() => {
+    expect_output(run_command("--cycle 60 --enter 9 {spaced(left_to_the_search)}"), 1, """
+      Rhythm:      0 1 2 3 4 5 6 7 8 9 10 11 12 13 14 17 18 19 20 21 22 23 24 25 26 27 28 29 30 31 in a cycle of 60
+      Polynomial:  1 + x + x^2 + x^3 + x^4 + x^5 + x^6 + x^7 + x^8 + x^9 + x^10 + x^11 + x^12 + x^13 + x^14 + x^17 + x^18 + x^19 + x^20 + x^21 + x^22 + x^23 + x^24 + x^25 + x^26 + x^27 + x^28 + x^29 + x^30 + x^31
+      Must enter:  9
+      Cyclotomic factors of x^60 - 1, apart from Φ1:
+        that divide it:  Φ2 Φ3 Φ5 Φ15
+        that don't:      Φ4 Φ6 Φ10 Φ12 Φ20 Φ30 Φ60
+
+      No canon has these entries: 9.
       """)
   })
 }

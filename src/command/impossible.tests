@@ -53,6 +53,39 @@ test "explains each obstacle" with scenarios {
   })
 }
 
+test "a repeated rhythm that fails condition T2 is explained by its shortest pattern"
+    with scenarios {
+  beats = model.played_over(12, [0, 1, 2, 5, 6, 7], 5)
+  with_tool(() => {
+    expect_output(run_command("--cycle 60 {spaced(beats)}"), 1, """
+      Rhythm:      0 1 2 5 6 7 12 13 14 17 18 19 24 25 26 29 30 31 36 37 38 41 42 43 48 49 50 53 54 55 in a cycle of 60
+      Polynomial:  1 + x + x^2 + x^5 + x^6 + x^7 + x^12 + x^13 + x^14 + x^17 + x^18 + x^19 + x^24 + x^25 + x^26 + x^29 + x^30 + x^31 + x^36 + x^37 + x^38 + x^41 + x^42 + x^43 + x^48 + x^49 + x^50 + x^53 + x^54 + x^55
+      Cyclotomic factors of x^60 - 1, apart from Φ1:
+        that divide it:  Φ2 Φ3 Φ5 Φ10 Φ15 Φ20 Φ30 Φ60
+        that don't:      Φ4 Φ6 Φ12
+
+      No canon is possible in a cycle of 60.
+      The rhythm's polynomial is divisible by Φ2 and Φ3, but not by Φ6.
+      With 6 strikes played 5 times over, a canon needs that too (Coven and Meyerowitz's condition T2).
+      """)
+  })
+}
+
+test "a rhythm that division leaves open is ruled out by a full search" with scenarios {
+  with_tool(() => {
+    expect_output(run_command("--cycle 60 {spaced(left_to_the_search)}"), 1, """
+      Rhythm:      0 1 2 3 4 5 6 7 8 9 10 11 12 13 14 17 18 19 20 21 22 23 24 25 26 27 28 29 30 31 in a cycle of 60
+      Polynomial:  1 + x + x^2 + x^3 + x^4 + x^5 + x^6 + x^7 + x^8 + x^9 + x^10 + x^11 + x^12 + x^13 + x^14 + x^17 + x^18 + x^19 + x^20 + x^21 + x^22 + x^23 + x^24 + x^25 + x^26 + x^27 + x^28 + x^29 + x^30 + x^31
+      Cyclotomic factors of x^60 - 1, apart from Φ1:
+        that divide it:  Φ2 Φ3 Φ5 Φ15
+        that don't:      Φ4 Φ6 Φ10 Φ12 Φ20 Φ30 Φ60
+
+      No canon is possible in a cycle of 60.
+      Division didn't settle it, but a full search did: all entries collide or leave a gap.
+      """)
+  })
+}
+
 test "an impossible rhythm is rejected in time, even if it's played several times over" {
   (period, times, pattern) =
     each<(Int, Int, List<Int>)>((96, 5, [0, 8, 19, 45, 61, 62]), (72, 7, [0, 4, 17, 21, 40, 53]))

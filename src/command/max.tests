@@ -15,6 +15,40 @@ test "--max says if it left any canons out" with scenarios {
   })
 }
 
+test "--max keeps the first canons, in the order that they were found" with scenarios {
+  with_tool(() => {
+    expect_output(run_command("--cycle 12 --max 2 9 3"), 0, """
+      Rhythm:      3 9 in a cycle of 12
+      Polynomial:  x^3 + x^9
+      Cyclotomic factors of x^12 - 1, apart from Φ1:
+        that divide it:  Φ4 Φ12
+        that don't:      Φ2 Φ3 Φ6
+
+      Canon 1: enter on 0 1 4 5 8 9
+            0         10
+            012345678901
+         0  ...x.....x..
+         1  ....x.....x.
+         4  .x.....x....
+         5  ..x.....x...
+         8  .....x.....x
+         9  x.....x.....
+
+      Canon 2: enter on 0 1 2 4 5 9
+            0         10
+            012345678901
+         0  ...x.....x..
+         1  ....x.....x.
+         2  .....x.....x
+         4  .x.....x....
+         5  ..x.....x...
+         9  x.....x.....
+
+      Stopped after 2 canons, as asked. There are more.
+      """)
+  })
+}
+
 test "says that a canon is the only one, even if --max asks for no more" with scenarios {
   with_tool(() => {
     expect_output(run_command("--cycle 12 --max 1 0 1 5"), 0, """

@@ -1,7 +1,7 @@
 // --nearest, for the offers that follow an impossible rhythm.
 import server/scenarios { run_command }
 import ../helpers { left_to_the_search }
-import ../main { expect_offers, expect_refusal, run_timed, spaced, with_tool }
+import ../main { expect_offers, expect_output, expect_refusal, run_timed, spaced, with_tool }
 
 test "offers the nearest rhythms after the verdict" with scenarios {
   with_tool(() => {
@@ -56,6 +56,33 @@ test "offers the nearest rhythms after the verdict" with scenarios {
         That's all 4 rhythms at that distance.
         """,
     )
+  })
+}
+
+test "the verdict and the offers make one answer, with the shorter of two tied offers first"
+    with scenarios {
+  with_tool(() => {
+    expect_output(run_command("--cycle 8 --nearest 0 1 2"), 1, """
+      Rhythm:      0 1 2 in a cycle of 8
+      Polynomial:  1 + x + x^2
+      Cyclotomic factors of x^8 - 1, apart from Φ1:
+        that divide it:  none
+        that don't:      Φ2 Φ4 Φ8
+
+      No canon is possible in a cycle of 8.
+      Each voice strikes 3 beats, and 8 isn't a multiple of 3,
+      so any number of voices would collide or leave a gap.
+
+      Nearest rhythms with a canon, 1 change away:
+        xxx.....  yours
+        xx......  0 1, enter on 0 2 4 6
+        xxxx....  0 1 2 3, enter on 0 4
+        xxx....x  0 1 2 7, enter on 0 4
+        x.x.....  0 2, enter on 0 1 4 5
+        .xx.....  1 2, enter on 0 2 4 6
+
+      That's all 5 rhythms at that distance.
+      """)
   })
 }
 

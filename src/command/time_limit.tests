@@ -1,6 +1,6 @@
 // --time-limit, on a fake clock. test/time_limit.sh tries the real one.
 import server/scenarios { run_command }
-import ../main { expect_ending, run_timed, with_tool }
+import ../main { expect_ending, expect_output, run_timed, with_tool }
 
 // Returns how long a search that can't finish goes on, if the clock moves 10 ms at each reading.
 fn time_taken(options: Str) -> Duration {
@@ -21,6 +21,17 @@ test "with no time at all, there's no verdict, even on the named voices" with sc
   arguments = each("-c 8 0 4 --time-limit 0s", "-c 12 -e 0 -e 2 -t 0s 0 1 5")
   with_tool(() => {
     expect_ending(run_command(arguments), 3, """
+      Time ran out before a canon was found. There may be one: try a longer --time-limit.
+      """)
+  })
+}
+
+test "with no time at all, the rhythm is shown but not its factors" with scenarios {
+  with_tool(() => {
+    expect_output(run_command("--cycle 8 --time-limit 0s 0 4"), 3, """
+      Rhythm:      0 4 in a cycle of 8
+      Polynomial:  1 + x^4
+
       Time ran out before a canon was found. There may be one: try a longer --time-limit.
       """)
   })
