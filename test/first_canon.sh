@@ -1,6 +1,6 @@
 #!/bin/sh
-# Tests that the built program, $PROGRAM, shows a first canon within a second on the real clock.
-set -eu
+# In up to 1,024 beats, a first canon is shown within a second.
+. "$(dirname "$0")/runner.sh"
 
 # Reads the first grid's rows, and succeeds if each of its columns has just one strike.
 first_grid_is_a_canon() {
@@ -17,18 +17,15 @@ first_grid_is_a_canon() {
 # The arguments are a cycle and its struck beats. No first grid goes past line 1,100.
 expect_prompt_canon() {
   for option in --max=1 --time-limit=10s --enter=203; do
-    timeout 1 "$PROGRAM" $option --cycle "$@" | head -n 1100 > out
-    if ! first_grid_is_a_canon "$1" < out; then
-      echo "$option --cycle $*: expected a canon within a second"
-      exit 1
-    fi
+    run 1 $option --cycle "$@" | head -n 1100 > out
+    first_grid_is_a_canon "$1" < out || fail 'expected a canon within a second'
   done
 }
 
 # The most voices, the most strikes and all between, side by side or spread around the cycle.
 for strikes in 1 2 4 8 16 32 64 128 256 512 1024; do
   for spacing in 1 $((1024 / strikes)); do
-    expect_prompt_canon 1024 $(seq 0 $spacing $((spacing * strikes - 1)))
+    expect_prompt_canon 1024 $(spaced $strikes $spacing)
   done
 done
 
@@ -36,3 +33,9 @@ expect_prompt_canon 256 0 7 26 33 128 135 154 161
 expect_prompt_canon 256 5 37 66 98 133 165 194 226
 expect_prompt_canon 512 0 23 96 119 256 279 352 375
 expect_prompt_canon 1024 0 107 256 299 555 576 832 875
+
+# In a power of two, that holds for several named voices too, few or many.
+expect_ending 0 1 'Stopped after 1 canon, as asked. There are more' \
+  --cycle 512 --max 1 -e 124 -e 158 22 54 219 251 278 310 475 507
+expect_ending 0 1 "That's the only canon" --cycle 1024 $(entering 0 1023) 0
+expect_ending 0 1 "That's the only canon" --cycle 1024 -e 5 -e 517 $(seq 0 511)
