@@ -1,7 +1,7 @@
 // The counts that tell a search which beats are still silent, and where a voice could still enter.
 part proofs/board
 
-import ./clashes { lists_clashes }
+import ./clashes { lists_ruled_out }
 import ./guide { Guide }
 import ./rhythm { Rhythm, beat_after, distance, steps_between }
 
@@ -17,8 +17,8 @@ pub spec fn Choice.sounds(self, rhythm: Rhythm, beat: Int) -> Bool {
   @enters and rhythm.strikes(@entry, beat)
 }
 
-pub spec fn Choice.blocks(self, cycle: Int, clashes: [Int], entry: Int) -> Bool {
-  if @enters { clashes.has(steps_between(@entry, entry, cycle)) } else { @entry == entry }
+pub spec fn Choice.blocks(self, cycle: Int, ruled_out: [Int], entry: Int) -> Bool {
+  if @enters { ruled_out.has(steps_between(@entry, entry, cycle)) } else { @entry == entry }
 }
 
 // How many counts `catch_up` may change or read in one call, unless a single voice has more
@@ -30,8 +30,8 @@ data Update { entry: Int, change: Int }
 
 pub type Board {
   pub readonly rhythm: Rhythm,
-  // The distances from a voice's entry at which no other may enter.
-  pub readonly clashes: List<Int>,
+  // The distances from a voice's entry at which no other may enter: the clashes, and perhaps more.
+  pub readonly ruled_out: List<Int>,
   // For each beat, how many voices strike it.
   pub readonly strikes: List<Int>,
   // For each entry, how many choices keep a new voice from taking it.
@@ -47,7 +47,7 @@ pub type Board {
   claim @strikes.size == @rhythm.cycle
     and @blockers.size == @rhythm.cycle
     and @ways_lost.size == @rhythm.cycle
-  claim lists_clashes(@rhythm, @clashes)
+  claim lists_ruled_out(@rhythm, @ruled_out)
   claim 0 <= @scanned <= @rhythm.cycle
   claim if @hardest is some(gap) {
     0 <= gap < @rhythm.cycle and @strikes[gap] == 0
@@ -55,14 +55,14 @@ pub type Board {
     every beat in 0..@scanned { @strikes[beat] != 0 }
   }
 
-pub fn Board.new(rhythm: Rhythm, take clashes: List<Int>) -> Board {
-  proved require lists_clashes(rhythm, clashes)
+pub fn Board.new(rhythm: Rhythm, take ruled_out: List<Int>) -> Board {
+  proved require lists_ruled_out(rhythm, ruled_out)
   claim identical(result.rhythm, rhythm)
   claim every beat in 0..rhythm.cycle { result.strikes[beat] == 0 and result.blockers[beat] == 0 }
 
   Board {
     rhythm,
-    clashes,
+    ruled_out,
     strikes: List.filled(rhythm.cycle, 0),
     blockers: List.filled(rhythm.cycle, 0),
     ways_lost: List.filled(rhythm.cycle, 0),
@@ -157,7 +157,7 @@ pub fn Board.tally(edit self, choice: Choice, change: Int) {
   claim every entry in 0..@rhythm.cycle {
     @blockers[entry]
       == (old @blockers)[entry]
-        + if choice.blocks(@rhythm.cycle, @clashes, entry) { change } else { 0 }
+        + if choice.blocks(@rhythm.cycle, @ruled_out, entry) { change } else { 0 }
   }
 
   @scanned = 0
@@ -165,18 +165,18 @@ pub fn Board.tally(edit self, choice: Choice, change: Int) {
   if not choice.enters { return @block(choice.entry, change) }
 
   add_voice(edit @strikes, @rhythm, choice.entry, change)
-  for i in 0..@clashes.size {
+  for i in 0..@ruled_out.size {
     invariant every entry in 0..@rhythm.cycle {
       @blockers[entry]
         == (old @blockers)[entry]
-          + if @clashes[..i].has(steps_between(choice.entry, entry, @rhythm.cycle)) {
+          + if @ruled_out[..i].has(steps_between(choice.entry, entry, @rhythm.cycle)) {
             change
           } else {
             0
           }
     }
 
-    @block(beat_after(choice.entry, @clashes[i], @rhythm.cycle), change)
+    @block(beat_after(choice.entry, @ruled_out[i], @rhythm.cycle), change)
   }
 }
 

@@ -6,7 +6,9 @@ fn Board.expect_caught_up(self) {
   }
 }
 
-fn new_board(rhythm: Rhythm) -> Board { Board(rhythm, all_clashes(rhythm).list()) }
+fn new_board(rhythm: Rhythm) -> Board {
+  Board(rhythm, all_clashes(rhythm).ruled_out(fixed_voices: 1))
+}
 
 test "a choice that blocks many entries is counted in batches, and none is lost" {
   var board = new_board(Rhythm(1000, List.filled_by(250, beat => beat)))

@@ -1,7 +1,9 @@
-// The distances between two entries at which their voices collide, and others that those rule out.
+// Which distances between two entries a search can skip. A clash is one at which the two voices
+// collide. A distance is ruled out if no canon has it, which is true of each clash and of some
+// others.
 //
-// Finding them takes time by the square of the strikes. So it goes a strike at a time, and leaves
-// it to its caller to watch the clock.
+// Finding the clashes takes time by the square of the strikes. So it goes a strike at a time, and
+// leaves it to its caller to watch the clock.
 part proofs/clashes
 
 import ./canon { is_canon }
@@ -44,14 +46,14 @@ spec fn has_voices_apart(target: [u8], steps: Int) -> Bool {
   }
 }
 
-// Says whether these distances include every clash, and none that a canon has.
-pub spec fn lists_clashes(rhythm: Rhythm, clashes: [Int]) -> Bool {
-  every steps in clashes { 0 <= steps < rhythm.cycle and is_ruled_out(rhythm, steps) }
-    and every i in 0..clashes.size {
-      every j in 0..i { clashes[j] != clashes[i] }
+// Says whether these distances are all ruled out, and include every clash.
+pub spec fn lists_ruled_out(rhythm: Rhythm, distances: [Int]) -> Bool {
+  every steps in distances { 0 <= steps < rhythm.cycle and is_ruled_out(rhythm, steps) }
+    and every i in 0..distances.size {
+      every j in 0..i { distances[j] != distances[i] }
     }
     and every steps in 0..rhythm.cycle {
-      if is_clash(rhythm, steps) { clashes.has(steps) }
+      if is_clash(rhythm, steps) { distances.has(steps) }
     }
 }
 
@@ -88,9 +90,24 @@ pub fn Clashes.step(edit self) {
   @strikes_done += 1
 }
 
-pub fn Clashes.list(self) -> List<Int> {
+// Returns the distances that a search with so many fixed voices should rule out.
+//
+// The guide keeps a search with one fixed voice out of dead ends, but it can't follow more. In a
+// short cycle whose length is a power of two, the clashes' odd multiples do that job.
+pub fn Clashes.ruled_out(self, fixed_voices: Int) -> List<Int> {
   require @is_complete()
-  claim lists_clashes(@rhythm, result)
+  claim lists_ruled_out(@rhythm, result)
+
+  if fixed_voices > 1 and is_short_power_of_two(@rhythm.cycle) { @odd_multiples() } else { @list() }
+}
+
+fn is_short_power_of_two(cycle: Cycle) -> Bool {
+  cycle <= max_cycle_with_multiples and cycle.is_power_of_two()
+}
+
+fn Clashes.list(self) -> List<Int> {
+  require @is_complete()
+  claim lists_ruled_out(@rhythm, result)
 
   prove every steps in @distances { is_ruled_out(@rhythm, steps) } by {
     multiple_is_ruled_out(@rhythm, steps, 1)
@@ -99,20 +116,19 @@ pub fn Clashes.list(self) -> List<Int> {
   @distances.keys()
 }
 
-// In a short cycle whose length is a power of two, this adds each clash's odd multiples. No canon
-// has those either, since its rhythm can be multiplied by any odd number and keep its entries.
+// Returns each clash times each odd number, including 1. In a power of two, no canon has any of
+// those, since its rhythm can be multiplied by any odd number and keep its entries.
 //
 // If the rhythm has a canon, nothing else is in the way there. Take the lowest binary digit in
 // which two beats differ. Some digits are that for two strikes, and any entries that avoid those
 // digits can be completed, by branching at all the others. So a search that avoids these distances
 // has no dead ends. No verdict rests on that.
-pub fn Clashes.list_with_multiples(self) -> List<Int> {
+fn Clashes.odd_multiples(self) -> List<Int> {
   require @is_complete()
-  claim lists_clashes(@rhythm, result)
+  proved require is_short_power_of_two(@rhythm.cycle)
+  claim lists_ruled_out(@rhythm, result)
 
   cycle = @rhythm.cycle
-  if cycle > max_cycle_with_multiples or not cycle.is_power_of_two() { return @list() }
-
   var multiples = Set<Int>()
   for steps in @distances {
     invariant every added in multiples { 0 <= added < cycle and is_ruled_out(@rhythm, added) }

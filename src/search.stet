@@ -2,9 +2,7 @@
 //
 // It fills the gap that has the fewest ways left to fill it, so that forced entries and dead ends
 // show at once. But a wrong entry can still show only after millions of steps, so it tries the
-// guide's entries first. The guide only follows one fixed voice, so with more it also keeps clear
-// of the clashes' multiples. It goes a step at a time, and leaves it to its caller to watch the
-// clock.
+// guide's entries first. It goes a step at a time, and leaves it to its caller to watch the clock.
 part proofs/search
 
 import ./board { Board, Choice, collide, collision_is_blocked }
@@ -36,7 +34,7 @@ spec fn is_tallied(board: Board, choices: [Choice]) -> Bool {
   every beat in 0..board.rhythm.cycle {
     board.strikes[beat] == choices.count(choice => choice.sounds(board.rhythm, beat))
       and board.blockers[beat]
-        == choices.count(choice => choice.blocks(board.rhythm.cycle, board.clashes, beat))
+        == choices.count(choice => choice.blocks(board.rhythm.cycle, board.ruled_out, beat))
   }
 }
 
@@ -92,8 +90,7 @@ pub fn Search.new(clashes: Clashes, guide: Guide, fixed: [Int]) -> Search {
     if has_entries(target, fixed) and guide.matches(target) { result.is_heading_for(target) }
   }
 
-  avoided = if fixed.size > 1 { clashes.list_with_multiples() } else { clashes.list() }
-  Search { board: Board(clashes.rhythm, avoided), guide, fixed }
+  Search { board: Board(clashes.rhythm, clashes.ruled_out(fixed.size)), guide, fixed }
 }
 
 pub fn Search.step(edit self) -> Step {
@@ -218,7 +215,7 @@ fn Search.choose(edit self, choice: Choice) {
 
   prove every made in @choices {
     if choice.enters {
-      not made.blocks(@rhythm().cycle, @board.clashes, choice.entry)
+      not made.blocks(@rhythm().cycle, @board.ruled_out, choice.entry)
     }
   }
 

@@ -7,6 +7,6 @@ pub proof fn collision_is_blocked(board: Board, entry: Int, other: Int) {
   require 0 <= entry < cycle, 0 <= other < cycle
 
   claim if collide(board.rhythm, entry, other) {
-    board.clashes.has(steps_between(entry, other, cycle))
+    board.ruled_out.has(steps_between(entry, other, cycle))
   }
 }

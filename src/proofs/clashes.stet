@@ -2,7 +2,7 @@
 part of clashes
 
 proof fn odd_is_coprime(factor: Int, cycle: Cycle) {
-  require factor >= 1, factor % 2 == 1, cycle.is_power_of_two(), cycle <= max_cycle_with_multiples
+  require factor >= 1, factor % 2 == 1, is_short_power_of_two(cycle)
   claim is_coprime(factor, cycle)
 
   // So 2 is the cycle's only prime.

@@ -29,15 +29,17 @@ proof fn no_canon_contains_another(rhythm: Rhythm, smaller: [u8], larger: [u8]) 
   }
 }
 
-// A canon has no two entries at a blocked distance, so the choices that it follows block none of
-// its other voices.
+// A canon has no two entries at a distance that's ruled out, so the choices that it follows block
+// none of its other voices.
 proof fn new_voice_is_open(board: Board, choices: [Choice], target: [u8], entry: Int) {
   require is_tallied(board, choices), is_canon(board.rhythm, target), follows(target, choices)
   require target.get(entry) == hit,
     every choice in choices { not choice.enters or choice.entry != entry }
   claim board.blockers[entry] == 0
 
-  prove every choice in choices { not choice.blocks(board.rhythm.cycle, board.clashes, entry) }
+  prove every choice in choices {
+    not choice.blocks(board.rhythm.cycle, board.ruled_out, entry)
+  }
 }
 
 // If the voice that fills the gap in the target were blocked, the target would break a choice.
