@@ -135,14 +135,14 @@ fn Clashes.odd_multiples(self) -> List<Int> {
     invariant every done in @distances { _rest.has(done) or multiples.has(done) }
 
     spec before = multiples
-    for factor in 1..=cycle by 2 {
+    for multiplier in 1..=cycle by 2 {
       invariant every added in multiples { 0 <= added < cycle and is_ruled_out(@rhythm, added) }
       invariant every added in before { multiples.has(added) }
-      invariant factor == 1 or multiples.has(steps)
+      invariant multiplier == 1 or multiples.has(steps)
 
-      proof odd_is_coprime(factor, cycle)
-      proof multiple_is_ruled_out(@rhythm, steps, factor)
-      multiples.add(steps * factor % cycle)
+      proof odd_is_coprime(multiplier, cycle)
+      proof multiple_is_ruled_out(@rhythm, steps, multiplier)
+      multiples.add(steps * multiplier % cycle)
     }
 
     prove multiples.has(steps)

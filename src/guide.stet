@@ -1,9 +1,9 @@
 // Entries that are worked out from a rhythm's factors, for the search to try first.
 //
-// Write each beat in base p. For each piece Φ(p^k) that divides the rhythm, the guide keeps just
-// the beats whose kth digit from the right is 0. Their polynomial has every piece whose order is a
+// Write each beat in base p. For each factor Φ(p^k) that divides the rhythm, the guide keeps just
+// the beats whose kth digit from the right is 0. Their polynomial has every factor whose order is a
 // multiple of p^k but not of p^(k+1), for each p^k that the rhythm lacks. If the rhythm meets
-// conditions T1 and T2 (see obstacles.stet), it has all the other pieces, so the two make a canon.
+// conditions T1 and T2 (see obstacles.stet), it has all the other factors, so the two make a canon.
 // That's Coven and Meyerowitz's Theorem A, with the entries multiplied to make them simpler. Any
 // rotation of a canon is one too, so the beats can be counted from wherever the first voice enters.
 //
@@ -20,8 +20,8 @@ type Place = Int where it >= 1
 // It lists no entries, since a long cycle can have billions.
 pub type Guide { start: Int, zero_digits: List<Digit> }
 
-// `factors` has the order of each piece of x^n - 1 that divides the rhythm.
-pub fn Guide.new(rhythm: Rhythm, factors: [Int], start: Int = 0) -> Guide {
+// `dividing` has the order of each factor of x^n - 1 that divides the rhythm.
+pub fn Guide.new(rhythm: Rhythm, dividing: [Int], start: Int = 0) -> Guide {
   claim result.has(start)
 
   var zero_digits = List<Digit>()
@@ -29,7 +29,7 @@ pub fn Guide.new(rhythm: Rhythm, factors: [Int], start: Int = 0) -> Guide {
   // Φ(p^k) is p at x = 1, so it can only divide a rhythm whose strikes are a multiple of p.
   for prime in prime_factors(rhythm.beats.size) {
     for power in powers_dividing(prime, rhythm.cycle) {
-      if factors.has(power) {
+      if dividing.has(power) {
         zero_digits.push(Digit { place: power / prime, next_place: power })
       }
     }

@@ -1,8 +1,8 @@
-import ./helpers { factors_of }
+import ./helpers { dividing_factors }
 import ./model
 
 fn guided_entries(cycle: Int, beats: [Int], start: Int = 0) -> List<Int> {
-  guide = Guide(Rhythm(cycle, beats), factors_of(cycle, beats), start)
+  guide = Guide(Rhythm(cycle, beats), dividing_factors(cycle, beats), start)
   List.filled_by(cycle, beat => beat).filter(beat => guide.has(beat))
 }
 

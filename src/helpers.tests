@@ -30,12 +30,12 @@ pub fn all_clashes(rhythm: Rhythm) -> Clashes {
   clashes
 }
 
-pub fn factors_of(cycle: Int, beats: [Int]) -> List<Int> {
+pub fn dividing_factors(cycle: Int, beats: [Int]) -> List<Int> {
   polynomial = Polynomial(beats)
   divisors(cycle).filter(order => polynomial.has_cyclotomic_factor(order))
 }
 
 pub fn new_search(cycle: Int, beats: [Int], fixed: [Int] = [0]) -> Search {
   rhythm = Rhythm(cycle, beats)
-  Search(all_clashes(rhythm), Guide(rhythm, factors_of(cycle, beats), fixed[0]), fixed)
+  Search(all_clashes(rhythm), Guide(rhythm, dividing_factors(cycle, beats), fixed[0]), fixed)
 }

@@ -22,7 +22,7 @@ pub type Listing { search: Search, pub readonly catalog: Catalog }
 pub spec fn Listing.rhythm(self) -> Rhythm { @search.rhythm() }
 
 // Starts a list of the canons in which a voice enters on each named beat. `dividing` has the order
-// of each piece of x^n - 1 that divides the rhythm.
+// of each factor of x^n - 1 that divides the rhythm.
 pub fn Listing.new(rhythm: Rhythm, dividing: [Int], named: [Int]) -> Listing {
   proved require are_rising(rhythm.cycle, named)
   claim fails == (Timer.is_up() returned true)

@@ -65,14 +65,14 @@ pub fn exact_quotient(dividend: [Int], divisor: [Int]) -> List<Int>? {
   if rest.all(coefficient => coefficient == 0) { quotient.reversed() } else { none }
 }
 
-// Φ(order) is what's left of x^order - 1 once the pieces of lower order are divided out.
+// Φ(order) is what's left of x^order - 1 once the factors of lower order are divided out.
 pub fn cyclotomic(order: Int) -> List<Int> {
   var rest = List.filled(order + 1, 0)
   rest[0] = -1
   rest[order] = 1
   for lower in 1..order {
     if order % lower != 0 { continue }
-    rest = exact_quotient(rest, cyclotomic(lower)) else panic("a piece divides x^order - 1")
+    rest = exact_quotient(rest, cyclotomic(lower)) else panic("a factor divides x^order - 1")
   }
 
   rest

@@ -1,11 +1,11 @@
 import random
 import ./drawn
 import ./entries { entry_beats }
-import ./helpers { factors_of, new_search }
+import ./helpers { dividing_factors, new_search }
 import ./model
 
 fn obstacle_of(cycle: Int, beats: [Int]) -> Obstacle? {
-  find_obstacle(Rhythm(cycle, beats), factors_of(cycle, beats))
+  find_obstacle(Rhythm(cycle, beats), dividing_factors(cycle, beats))
 }
 
 expect obstacle_of(8, [0, 3, 6]) == :uneven
@@ -70,7 +70,7 @@ test "in a long cycle, a rhythm that has a canon has no obstacle" {
   }
 }
 
-// The reason that's printed says that these pieces of x^n - 1 are left to the entries, and that
+// The reason that's printed says that these factors of x^n - 1 are left to the entries, and that
 // the product of their values at x = 1 doesn't divide the number of voices.
 test "a wrong voice count is explained by numbers that the model confirms" {
   cycle = each(8, 12, 16, 18, 36)

@@ -6,7 +6,7 @@ part proofs/polynomial
 
 import ./primes { prime_factors }
 import ./theory/arithmetic { divides }
-import ./theory/cyclotomic { has_piece, remainder_at }
+import ./theory/cyclotomic { has_factor, remainder_at }
 import ./theory/tiling { landings }
 
 // The keys are exponents. A rhythm has few terms, even when its cycle is long.
@@ -112,14 +112,14 @@ fn Polynomial.remainder_by_binomial(self, degree: Int) -> Polynomial {
 
 // Says whether Φ(order) divides the polynomial.
 //
-// Between them, the binomials x^(order / p) - 1, for each prime p of the order, contain every piece
-// of x^order - 1 except Φ(order). So once they're multiplied in, x^order - 1 divides the product
-// exactly when Φ(order) was there already. Dividing by Φ(order) itself would take longer, and its
-// coefficients can outgrow an Int.
+// Between them, the binomials x^(order / p) - 1, for each prime p of the order, contain every
+// factor of x^order - 1 except Φ(order). So once they're multiplied in, x^order - 1 divides the
+// product exactly when Φ(order) was there already. Dividing by Φ(order) itself would take longer,
+// and its coefficients can outgrow an Int.
 pub fn Polynomial.has_cyclotomic_factor(self, order: Int) -> Bool {
   require order >= 1
   claim every points: List<Int> {
-    if @is_sum_of(points, order) { result == has_piece(points, order) }
+    if @is_sum_of(points, order) { result == has_factor(points, order) }
   }
 
   primes = prime_factors(order)

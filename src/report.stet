@@ -26,15 +26,15 @@ pub fn heading(rhythm: Rhythm, named: [Int]) -> Text {
   if named.is_empty() { lines } else { "{lines}\nMust enter:  {spaced(named)}" }
 }
 
-fn pieces(orders: [Int]) -> Text {
+fn factor_names(orders: [Int]) -> Text {
   if orders.is_empty() { "none" } else { orders.map(order => "Φ{order}").join(" ") }
 }
 
 pub fn factors(rhythm: Rhythm, dividing: [Int], others: [Int]) -> Text {
   """
     Cyclotomic factors of {power_of_x(rhythm.cycle)} - 1, apart from Φ1:
-      that divide it:  {pieces(dividing)}
-      that don't:      {pieces(others)}
+      that divide it:  {factor_names(dividing)}
+      that don't:      {factor_names(others)}
     """
 }
 

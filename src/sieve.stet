@@ -31,7 +31,7 @@ pub fn Sieve.new(cycle: Cycle, strikes: Int) -> Sieve {
   require 1 <= strikes <= cycle
   claim result.cycle == cycle and result.strikes == strikes
 
-  // Each piece that's left to the entries puts its prime into the number of voices.
+  // Each factor that's left to the entries puts its prime into the number of voices.
   needs = prime_factors(strikes).map(prime => Need {
     prime,
     powers: powers_dividing(prime, cycle),

@@ -1,6 +1,6 @@
 import random
 import ./drawn
-import ./helpers { factors_of }
+import ./helpers { dividing_factors }
 import ./model
 import ./obstacles { find_obstacle }
 
@@ -13,7 +13,7 @@ test "the sieve rules out just what division does by the number of voices, in a 
   for pattern in 1..(1 << cycle) {
     beats = model.beats_of(pattern)
     if cycle % beats.size != 0 { continue }
-    obstacle = find_obstacle(Rhythm(cycle, beats), factors_of(cycle, beats))
+    obstacle = find_obstacle(Rhythm(cycle, beats), dividing_factors(cycle, beats))
     expect is_ruled_out(cycle, beats) == (obstacle is some(:wrong_voice_count(_, _)))
   }
 }

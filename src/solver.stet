@@ -4,11 +4,11 @@ import ./board { collide }
 import ./canon { fits, has_no_canon, is_canon, no_canon_fits }
 import ./entries { has_entries, is_rotation }
 import ./listing { Listing }
-import ./obstacles { Obstacle, find_obstacle, lists_pieces }
+import ./obstacles { Obstacle, find_obstacle, lists_factors }
 import ./polynomial { Polynomial }
 import ./primes { divisors }
 import ./rhythm { Rhythm, are_rising, beat_after, steps_between }
-import ./theory/cyclotomic { has_piece }
+import ./theory/cyclotomic { has_factor }
 import ./timer { OutOfTime, Timer, stop_if_time_is_up }
 
 pub data OutputLost { reason: FsError }
@@ -52,9 +52,9 @@ pub fn solve(rhythm: Rhythm, named: [Int], max_canons: CanonLimit?) -> Verdict {
   // Named voices that collide get no search.
   claim if any_collide(rhythm, named) { Listing.new never called }
 
-  // Each piece of x^n - 1 apart from Φ1 is in the right list, and nothing else is in either.
+  // Each factor of x^n - 1 apart from Φ1 is in the right list, and nothing else is in either.
   claim before Findings.factors(shown_dividing, shown_others) {
-    lists_pieces(rhythm, true, shown_dividing) and lists_pieces(rhythm, false, shown_others)
+    lists_factors(rhythm, true, shown_dividing) and lists_factors(rhythm, false, shown_others)
   }
 
   claim if succeeds and result is not :out_of_time(_) { Findings.factors.calls.size == 1 }
@@ -101,7 +101,7 @@ pub fn solve(rhythm: Rhythm, named: [Int], max_canons: CanonLimit?) -> Verdict {
   // Time is never blamed for the end of a list that has all that was asked for.
   claim if succeeds and result is :out_of_time(total) { max_canons != total }
 
-  (dividing, others) = sort_pieces(rhythm) catch OutOfTime(_) { return :out_of_time(0) }
+  (dividing, others) = sort_factors(rhythm) catch OutOfTime(_) { return :out_of_time(0) }
   Findings.factors(dividing, others)
   prospect = prospect_of(rhythm, dividing, named) catch OutOfTime(_) { return :out_of_time(0) }
   match take prospect {
@@ -118,7 +118,7 @@ pub fn first_canon(rhythm: Rhythm) -> List<u8>? {
     if result is some(canon) { is_canon(rhythm, canon) } else { has_no_canon(rhythm) }
   }
 
-  (dividing, _) = sort_pieces(rhythm)
+  (dividing, _) = sort_factors(rhythm)
   var prospect = prospect_of(rhythm, dividing, [])
   if edit prospect is :open(listing) { listing.next_canon() } else { none }
 }
@@ -127,18 +127,18 @@ pub fn first_canon(rhythm: Rhythm) -> List<u8>? {
 type Prospect = obstructed(Obstacle) | voices_collide | open(Listing)
 
 fn prospect_of(rhythm: Rhythm, dividing: [Int], named: [Int]) -> Prospect {
-  proved require lists_pieces(rhythm, true, dividing) and are_rising(rhythm.cycle, named)
+  proved require lists_factors(rhythm, true, dividing) and are_rising(rhythm.cycle, named)
 
   if find_obstacle(rhythm, dividing) is some(obstacle) { return :obstructed(obstacle) }
   if has_collision(rhythm, named) { return :voices_collide }
   :open(Listing(rhythm, dividing, named))
 }
 
-// Returns the orders of the pieces that divide the rhythm, and of the others.
-fn sort_pieces(rhythm: Rhythm) -> (List<Int>, List<Int>) {
+// Returns the orders of the factors that divide the rhythm, and of the others.
+fn sort_factors(rhythm: Rhythm) -> (List<Int>, List<Int>) {
   claim fails == (Timer.is_up() returned true)
   claim if succeeds {
-    lists_pieces(rhythm, true, result.0) and lists_pieces(rhythm, false, result.1)
+    lists_factors(rhythm, true, result.0) and lists_factors(rhythm, false, result.1)
   }
 
   polynomial = Polynomial(rhythm.beats)
@@ -148,8 +148,8 @@ fn sort_pieces(rhythm: Rhythm) -> (List<Int>, List<Int>) {
   orders = divisors(rhythm.cycle).filter(order => order > 1)
   for done, order in orders {
     invariant not (Timer.is_up() returned true)
-    invariant dividing == orders[..done].filter(each => has_piece(rhythm.beats, each))
-    invariant others == orders[..done].filter(each => not has_piece(rhythm.beats, each))
+    invariant dividing == orders[..done].filter(each => has_factor(rhythm.beats, each))
+    invariant others == orders[..done].filter(each => not has_factor(rhythm.beats, each))
 
     stop_if_time_is_up()
     if polynomial.has_cyclotomic_factor(order) { dividing.push(order) } else { others.push(order) }

@@ -87,12 +87,12 @@ test "a cycle of one beat has one canon" with scenarios {
 fn expect_as_modeled(cycle: Int, beats: [Int]) {
   run = run_command("-c {cycle} {spaced(beats)}")
   for (label, divides) in [("  that divide it:  ", true), ("  that don't:      ", false)] {
-    pieces = List
+    names = List
       .filled_by(cycle - 1, i => i + 2)
       .filter(order => cycle % order == 0 and model.has_factor(cycle, beats, order) == divides)
       .map(order => "Φ{order}")
     expect text_after(label, run.stdout)
-      == [if pieces.is_empty() { "none" } else { pieces.join(" ") }]
+      == [if names.is_empty() { "none" } else { names.join(" ") }]
   }
 
   canons = model.canons(cycle, beats)

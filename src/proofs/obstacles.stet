@@ -61,20 +61,25 @@ pub proof fn uneven_has_no_canon(rhythm: Rhythm) {
   }
 }
 
-proof fn level_is_listed(rhythm: Rhythm, factors: [Int], prime: Int, level: Int) {
-  require lists_pieces(rhythm, true, factors),
+proof fn level_is_listed(rhythm: Rhythm, dividing: [Int], prime: Int, level: Int) {
+  require lists_factors(rhythm, true, dividing),
     is_prime(prime),
     0 <= level < multiplicity(prime, rhythm.cycle)
-  claim factors.has(prime.power(level + 1)) == has_level(rhythm.beats, prime, level)
+  claim dividing.has(prime.power(level + 1)) == has_level(rhythm.beats, prime, level)
 
   primality.power_divides(prime, level + 1, rhythm.cycle)
-  prime_powers.level_is_a_piece(rhythm.beats, prime, level)
+  prime_powers.level_is_a_factor(rhythm.beats, prime, level)
 }
 
-proof fn wrong_voice_count_has_no_canon(rhythm: Rhythm, factors: [Int], prime: Int, powers: [Int]) {
-  spec lacking = powers.count(order => not factors.has(order))
+proof fn wrong_voice_count_has_no_canon(
+  rhythm: Rhythm,
+  dividing: [Int],
+  prime: Int,
+  powers: [Int],
+) {
+  spec lacking = powers.count(order => not dividing.has(order))
 
-  require lists_pieces(rhythm, true, factors), is_prime(prime)
+  require lists_factors(rhythm, true, dividing), is_prime(prime)
   require powers.size == multiplicity(prime, rhythm.cycle),
     every i in 0..powers.size { powers[i] == prime.power(i + 1) }
   require rhythm.cycle / rhythm.beats.size % prime.power(lacking) != 0
@@ -83,9 +88,9 @@ proof fn wrong_voice_count_has_no_canon(rhythm: Rhythm, factors: [Int], prime: I
 
   levels = range_list(0, powers.size)
   prove every level in levels {
-    factors.has(prime.power(level + 1)) == has_level(rhythm.beats, prime, level)
+    dividing.has(prime.power(level + 1)) == has_level(rhythm.beats, prime, level)
   } by {
-    level_is_listed(rhythm, factors, prime, level)
+    level_is_listed(rhythm, dividing, prime, level)
   }
 
   prove lacking == levels.count(level => not has_level(rhythm.beats, prime, level))
@@ -96,7 +101,7 @@ proof fn wrong_voice_count_has_no_canon(rhythm: Rhythm, factors: [Int], prime: I
   }
 }
 
-proof fn product_divides(number: Int, first: Piece, second: Piece) {
+proof fn product_divides(number: Int, first: Factor, second: Factor) {
   require number >= 1, is_prime(first.prime), is_prime(second.prime), first.prime != second.prime
   require 0 <= first.level < multiplicity(first.prime, number),
     0 <= second.level < multiplicity(second.prime, number)
@@ -109,47 +114,47 @@ proof fn product_divides(number: Int, first: Piece, second: Piece) {
   primality.power_divides(second.prime, second.level + 1, rest)
 }
 
-proof fn pattern_has_the_level(rhythm: Rhythm, times: Int, piece: Piece) {
-  require is_played_over(rhythm, times), is_prime(piece.prime)
-  require 0 <= piece.level < multiplicity(piece.prime, rhythm.cycle / times)
-  require has_piece(rhythm.beats, piece.order())
-  claim piece.is_shared(rhythm.beats[..rhythm.beats.size / times], rhythm.cycle / times)
+proof fn pattern_has_the_level(rhythm: Rhythm, times: Int, factor: Factor) {
+  require is_played_over(rhythm, times), is_prime(factor.prime)
+  require 0 <= factor.level < multiplicity(factor.prime, rhythm.cycle / times)
+  require has_factor(rhythm.beats, factor.order())
+  claim factor.is_shared(rhythm.beats[..rhythm.beats.size / times], rhythm.cycle / times)
 
   strikes = rhythm.beats.size / times
   period = rhythm.cycle / times
-  primality.power_divides(piece.prime, piece.level + 1, period)
-  one_lap_has_the_piece(rhythm.beats, strikes, period, times, piece.order())
-  prime_powers.level_is_a_piece(rhythm.beats[..strikes], piece.prime, piece.level)
+  primality.power_divides(factor.prime, factor.level + 1, period)
+  one_lap_has_the_factor(rhythm.beats, strikes, period, times, factor.order())
+  prime_powers.level_is_a_factor(rhythm.beats[..strikes], factor.prime, factor.level)
 }
 
 proof fn lacking_product_has_no_canon(
   rhythm: Rhythm,
-  factors: [Int],
+  dividing: [Int],
   times: Int,
-  first: Piece,
-  second: Piece,
+  first: Factor,
+  second: Factor,
 ) {
-  require lists_pieces(rhythm, true, factors), is_played_over(rhythm, times)
+  require lists_factors(rhythm, true, dividing), is_played_over(rhythm, times)
   require primes_of(rhythm.beats.size / times) == [first.prime, second.prime]
   require 0 <= first.level < multiplicity(first.prime, rhythm.cycle / times),
     0 <= second.level < multiplicity(second.prime, rhythm.cycle / times)
-  require factors.has(first.order()),
-    factors.has(second.order()),
-    not factors.has(first.order() * second.order())
-  claim has_no_canon(rhythm) and not has_piece(rhythm.beats, first.order() * second.order())
+  require dividing.has(first.order()),
+    dividing.has(second.order()),
+    not dividing.has(first.order() * second.order())
+  claim has_no_canon(rhythm) and not has_factor(rhythm.beats, first.order() * second.order())
 
   strikes = rhythm.beats.size / times
   period = rhythm.cycle / times
   order = first.order() * second.order()
 
-  // The pattern has both pieces, since its repeats do.
+  // The pattern has both factors, since its repeats do.
   pattern_has_the_level(rhythm, times, first)
   pattern_has_the_level(rhythm, times, second)
 
   // The product divides the cycle, so it would have been listed if it divided the rhythm.
   product_divides(period, first, second)
   arithmetic.divides_product(order, period, times)
-  one_lap_has_the_piece(rhythm.beats, strikes, period, times, order)
+  one_lap_has_the_factor(rhythm.beats, strikes, period, times, order)
 
   prove every target: List<u8> { not is_canon(rhythm, target) } by {
     canon_is_a_tiling(rhythm, target)

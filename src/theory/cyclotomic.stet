@@ -19,7 +19,7 @@ pub spec fn remainder_at(points: [Int], order: Int, primes: [Int], exponent: Int
 
 // Says whether Φ(order) divides the sum. `Polynomial.has_cyclotomic_factor` explains why this is
 // the textbook's meaning. No proof depends on that.
-pub spec fn has_piece(points: [Int], order: Int) -> Bool {
+pub spec fn has_factor(points: [Int], order: Int) -> Bool {
   opaque
 
   every exponent in 0..order { remainder_at(points, order, primes_of(order), exponent) == 0 }

@@ -9,7 +9,9 @@ import ./arithmetic { divides, divides_is_transitive, divides_multiple }
 import ./primality { is_coprime, is_prime, is_prime_factor, prime_divides_a_factor, some_prime_of }
 import ./tiling { cover, landings, tiles }
 
-pub spec fn scaled(points: [Int], factor: Int) -> List<Int> { points.map(point => factor * point) }
+pub spec fn scaled(points: [Int], multiplier: Int) -> List<Int> {
+  points.map(point => multiplier * point)
+}
 
 spec fn choose(total: Int, taken: Int) -> Int {
   decreases total
@@ -122,9 +124,9 @@ proof fn prime_divides_middle_terms(split: Binomial, prime: Int, terms: Int, bea
   }
 }
 
-pub proof fn scaled_cover(points: [Int], factor: Int, offsets: [Int], cycle: Int, beat: Int) {
-  claim cover(scaled(points, factor), offsets, cycle, beat)
-    == points.sum(point => landings(offsets, cycle, beat - factor * point))
+pub proof fn scaled_cover(points: [Int], multiplier: Int, offsets: [Int], cycle: Int, beat: Int) {
+  claim cover(scaled(points, multiplier), offsets, cycle, beat)
+    == points.sum(point => landings(offsets, cycle, beat - multiplier * point))
 }
 
 proof fn frobenius(points: [Int], prime: Int, offsets: [Int], cycle: Int, beat: Int) {
@@ -192,23 +194,23 @@ proof fn scaling_by_a_prime_tiles(points: [Int], prime: Int, offsets: [Int], cyc
   no_gap_means_no_collision(scaled(points, prime), offsets, cycle)
 }
 
-pub proof fn scaling_tiles(points: [Int], factor: Int, offsets: [Int], cycle: Int) {
-  require tiles(points, offsets, cycle), is_coprime(factor, points.size)
-  decreases factor
-  claim tiles(scaled(points, factor), offsets, cycle)
+pub proof fn scaling_tiles(points: [Int], multiplier: Int, offsets: [Int], cycle: Int) {
+  require tiles(points, offsets, cycle), is_coprime(multiplier, points.size)
+  decreases multiplier
+  claim tiles(scaled(points, multiplier), offsets, cycle)
 
-  if factor > 1 {
-    prime = some_prime_of(factor)
-    rest = factor / prime
-    divides_multiple(rest, prime, factor)
+  if multiplier > 1 {
+    prime = some_prime_of(multiplier)
+    rest = multiplier / prime
+    divides_multiple(rest, prime, multiplier)
     prove every other in 2..=rest {
       not (is_prime_factor(other, rest) and divides(other, points.size))
     } by {
-      divides_is_transitive(other, rest, factor)
+      divides_is_transitive(other, rest, multiplier)
     }
 
     scaling_tiles(points, rest, offsets, cycle)
     scaling_by_a_prime_tiles(scaled(points, rest), prime, offsets, cycle)
-    prove scaled(scaled(points, rest), prime) == scaled(points, factor)
+    prove scaled(scaled(points, rest), prime) == scaled(points, multiplier)
   }
 }

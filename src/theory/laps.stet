@@ -1,7 +1,7 @@
 // A pattern that's played several times over has the same tilings as it does in one lap, and the
-// same pieces of that shorter cycle.
+// same cyclotomic factors of that shorter cycle.
 import ./arithmetic { divides }
-import ./cyclotomic { has_piece, remainder_at }
+import ./cyclotomic { has_factor, remainder_at }
 import ./primality { primes_of }
 import ./tiling { cover, landings, tiles }
 
@@ -96,9 +96,9 @@ proof fn laps_multiply_remainder(
   }
 }
 
-pub proof fn one_lap_has_the_piece(points: [Int], size: Int, period: Int, laps: Int, order: Int) {
+pub proof fn one_lap_has_the_factor(points: [Int], size: Int, period: Int, laps: Int, order: Int) {
   require is_in_laps(points, size, period, laps), divides(order, period)
-  claim has_piece(points[..size], order) == has_piece(points, order)
+  claim has_factor(points[..size], order) == has_factor(points, order)
 
   prove every exponent in 0..order {
     (remainder_at(points, order, primes_of(order), exponent) == 0)

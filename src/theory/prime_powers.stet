@@ -1,12 +1,12 @@
-// In a tiling, a piece whose order is a power of a prime divides one of the two polynomials.
+// In a tiling, a factor whose order is a power of a prime divides one of the two polynomials.
 //
 // Textbooks get this from the roots of unity. Here it comes from Tijdeman's theorem, by adding up
-// what the points cover when they're scaled by each factor in turn.
+// what the points cover when they're scaled by each multiplier in turn.
 import ./arithmetic {
   common_factor_cancels, divides, divides_all_but_remainder, divides_both_or_neither,
   divides_is_transitive, divides_multiple, divides_sum,
 }
-import ./cyclotomic { has_piece }
+import ./cyclotomic { has_factor }
 import ./dilation { scaled }
 import ./primality {
   bezout, is_prime, is_prime_factor, multiplicity, power_divides, prime_divides_a_factor, primes_of,
@@ -23,14 +23,14 @@ pub spec fn repeats(points: [Int], cycle: Int, period: Int) -> Bool {
   }
 }
 
-// Says whether the piece of order prime^(level + 1) divides the points' polynomial.
+// Says whether the factor of order prime^(level + 1) divides the points' polynomial.
 pub spec fn has_level(points: [Int], prime: Int, level: Int) -> Bool {
   repeats(points, prime.power(level + 1), prime.power(level))
 }
 
-pub proof fn level_is_a_piece(points: [Int], prime: Int, level: Int) {
+pub proof fn level_is_a_factor(points: [Int], prime: Int, level: Int) {
   require is_prime(prime), level >= 0
-  claim has_level(points, prime, level) == has_piece(points, prime.power(level + 1))
+  claim has_level(points, prime, level) == has_factor(points, prime.power(level + 1))
 
   order = prime.power(level + 1)
   primality.power_has_one_prime(prime, level + 1, prime)
@@ -75,34 +75,35 @@ proof fn has_each_missing_prime(number: Int, limit: Int, prime: Int) {
   }
 }
 
-// In a cycle of prime^exponent beats, Tijdeman's theorem covers any factor that lacks that prime.
+// In a cycle of prime^exponent beats, Tijdeman's theorem covers any multiplier that lacks that
+// prime.
 proof fn scaled_covers_evenly(
   points: [Int],
   offsets: [Int],
   cycle: Int,
   prime: Int,
   exponent: Int,
-  factor: Int,
+  multiplier: Int,
   beat: Int,
 ) {
   spec order = prime.power(exponent)
 
   require tiles(points, offsets, cycle), is_prime(prime), exponent >= 0, divides(order, cycle)
-  require factor >= 0, not divides(prime, factor)
+  require multiplier >= 0, not divides(prime, multiplier)
 
-  claim points.sum(point => landings(offsets, order, beat - factor * point)) == cycle / order
+  claim points.sum(point => landings(offsets, order, beat - multiplier * point)) == cycle / order
 
-  missing = missing_primes(factor, points.size)
-  lifted = factor + order * missing
+  missing = missing_primes(multiplier, points.size)
+  lifted = multiplier + order * missing
   tiling.sizes_multiply(points, offsets, cycle)
   prove every other in 2..=lifted {
     not (is_prime_factor(other, lifted) and divides(other, points.size))
   } by {
-    has_each_missing_prime(factor, points.size, other)
+    has_each_missing_prime(multiplier, points.size, other)
     prime_divides_a_factor(other, order, missing)
     primality.power_has_one_prime(prime, exponent, other)
-    if divides(other, factor) {
-      divides_sum(other, lifted, factor)
+    if divides(other, multiplier) {
+      divides_sum(other, lifted, multiplier)
     } else {
       divides_sum(other, lifted, order * missing)
     }
@@ -112,11 +113,11 @@ proof fn scaled_covers_evenly(
   tiling.covers_a_shorter_cycle_evenly(scaled(points, lifted), offsets, cycle, order, beat)
   dilation.scaled_cover(points, lifted, offsets, order, beat)
   prove every point in points {
-    landings(offsets, order, beat - factor * point)
+    landings(offsets, order, beat - multiplier * point)
       == landings(offsets, order, beat - lifted * point)
   } by {
-    divides_multiple(order, missing * point, lifted * point - factor * point)
-    landings_repeat(offsets, order, beat - factor * point, beat - lifted * point)
+    divides_multiple(order, missing * point, lifted * point - multiplier * point)
+    landings_repeat(offsets, order, beat - multiplier * point, beat - lifted * point)
   }
 }
 
@@ -248,7 +249,10 @@ spec fn strides_to_period(prime: Int, level: Int, stride: Int) -> Int {
 // Only the multiples of the prime add anything to this sum.
 proof fn sum_over_multiples(term: fn(Int) -> Int, prime: Int, laps: Int, extra: Int) {
   require prime >= 2, laps >= 0, 0 <= extra <= prime
-  require every factor in 0..laps * prime + extra { divides(prime, factor) or term(factor) == 0 }
+  require every multiplier in 0..laps * prime + extra {
+    divides(prime, multiplier) or term(multiplier) == 0
+  }
+
   decreases (laps, extra)
   claim range_list(0, laps * prime + extra).sum(term)
     == range_list(0, laps + Int(extra > 0)).sum(lap => term(lap * prime))
@@ -268,12 +272,12 @@ spec fn spread_cover(
   offsets: [Int],
   order: Int,
   center: Int,
-  factor: Int,
+  multiplier: Int,
   beat: Int,
 ) -> Int {
   opaque
 
-  points.sum(point => landings(offsets, order, beat + factor * center - factor * point))
+  points.sum(point => landings(offsets, order, beat + multiplier * center - multiplier * point))
 }
 
 proof fn spreads_are_walks(
@@ -297,7 +301,7 @@ proof fn spreads_are_walks(
   }
 }
 
-// Summed over all the factors, only the points that land with the center make any difference.
+// Summed over all the multipliers, only the points that land with the center make any difference.
 proof fn spreads_count_landings(
   points: [Int],
   offsets: [Int],
@@ -358,10 +362,10 @@ proof fn points_share_evenly(
 
   claim prime * landings(points, order, center) == landings(points, period, center)
 
-  prove every factor in 0..order {
-    if not divides(prime, factor) {
-      spread_cover(points, offsets, order, center, factor, beat - period)
-        == spread_cover(points, offsets, order, center, factor, beat)
+  prove every multiplier in 0..order {
+    if not divides(prime, multiplier) {
+      spread_cover(points, offsets, order, center, multiplier, beat - period)
+        == spread_cover(points, offsets, order, center, multiplier, beat)
     }
   } by {
     scaled_covers_evenly(
@@ -370,15 +374,23 @@ proof fn points_share_evenly(
       cycle,
       prime,
       level + 1,
-      factor,
-      beat - period + factor * center,
+      multiplier,
+      beat - period + multiplier * center,
     )
-    scaled_covers_evenly(points, offsets, cycle, prime, level + 1, factor, beat + factor * center)
+    scaled_covers_evenly(
+      points,
+      offsets,
+      cycle,
+      prime,
+      level + 1,
+      multiplier,
+      beat + multiplier * center,
+    )
   }
 
   sum_over_multiples(
-    factor => spread_cover(points, offsets, order, center, factor, beat - period)
-      - spread_cover(points, offsets, order, center, factor, beat),
+    multiplier => spread_cover(points, offsets, order, center, multiplier, beat - period)
+      - spread_cover(points, offsets, order, center, multiplier, beat),
     prime,
     period,
     0,

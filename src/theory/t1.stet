@@ -1,5 +1,5 @@
-// Coven and Meyerowitz's condition T1: each piece whose order is a power of a prime puts that prime
-// into the number of terms of any polynomial that it divides.
+// Coven and Meyerowitz's condition T1: each cyclotomic factor whose order is a power of a prime
+// puts that prime into the number of terms of any polynomial that it divides.
 import ./arithmetic { divides }
 import ./primality { is_prime, multiplicity, power_divides }
 import ./prime_powers { has_level, one_has_the_level, repeats_anywhere }

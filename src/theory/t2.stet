@@ -1,10 +1,10 @@
-// Coven and Meyerowitz's condition T2, for a number of points that has two prime factors: if pieces
-// of orders p^i and q^j divide their polynomial, so does the piece of order p^i * q^j.
+// Coven and Meyerowitz's condition T2, for a number of points that has two prime factors: if
+// Φ(p^i) and Φ(q^j) divide their polynomial, so does Φ(p^i * q^j).
 //
 // The proof is by induction on the cycle. Any third prime is scaled away, and then Sands's theorem
 // splits the tiling into shorter ones.
 import ./arithmetic { divides, divides_multiple }
-import ./cyclotomic { has_piece, remainder_at }
+import ./cyclotomic { has_factor, remainder_at }
 import ./dilation { scaled }
 import ./primality { is_prime, is_prime_factor, multiplicity, power_has_one_prime, primes_of }
 import ./prime_powers { has_level, repeats_anywhere }
@@ -15,22 +15,22 @@ import ./strands {
 import ./t1 { just_one_has_the_level }
 import ./tiling { landings, roles_can_swap, tiles }
 
-// The piece whose order is prime^(level + 1).
-pub spec data Piece { prime: Int, level: Int }
+// The cyclotomic factor whose order is prime^(level + 1).
+pub spec data Factor { prime: Int, level: Int }
 
-pub spec fn Piece.order(self) -> Int { @prime.power(@level + 1) }
+pub spec fn Factor.order(self) -> Int { @prime.power(@level + 1) }
 
-spec fn Piece.period(self) -> Int { @prime.power(@level) }
+spec fn Factor.period(self) -> Int { @prime.power(@level) }
 
 // Says whether it divides both x^cycle - 1 and the points' polynomial.
-pub spec fn Piece.is_shared(self, points: [Int], cycle: Int) -> Bool {
+pub spec fn Factor.is_shared(self, points: [Int], cycle: Int) -> Bool {
   is_prime(@prime)
     and 0 <= @level < multiplicity(@prime, cycle)
     and has_level(points, @prime, @level)
 }
 
 // This is `remainder_at` for the product of the two orders.
-spec fn cross_difference(points: [Int], first: Piece, second: Piece, beat: Int) -> Int {
+spec fn cross_difference(points: [Int], first: Factor, second: Factor, beat: Int) -> Int {
   order = first.order() * second.order()
   across = first.period() * second.order()
   down = first.order() * second.period()
@@ -53,7 +53,7 @@ proof fn strand_inherits(
   cycle: Int,
   prime: Int,
   start: Int,
-  other: Piece,
+  other: Factor,
 ) {
   spec shorter = strand(points, prime, start)
 
@@ -75,7 +75,7 @@ proof fn strand_inherits(
     just_one_has_the_level(points, offsets, cycle, other.prime, other.level)
     only_strand_has_same_levels(offsets, prime, offsets[0], other.prime, other.level)
 
-    // The offsets lack the other piece, so every strand of the points has to have it.
+    // The offsets lack the other factor, so every strand of the points has to have it.
     just_one_has_the_level(shorter, partner, cycle / prime, other.prime, other.level)
   } else if points.any(point => divides(prime, point - start)) {
     // All the points are in this strand.
@@ -104,7 +104,7 @@ proof fn strand_repeats(
   offsets: [Int],
   cycle: Int,
   prime: Int,
-  other: Piece,
+  other: Factor,
   beat: Int,
 ) {
   require tiles(points, offsets, cycle),
@@ -123,16 +123,16 @@ proof fn strand_repeats(
   }
 }
 
-proof fn strand_has_same_difference(points: [Int], first: Piece, second: Piece, beat: Int) {
+proof fn strand_has_same_difference(points: [Int], first: Factor, second: Factor, beat: Int) {
   require first.prime >= 2, second.prime >= 2, first.level >= 1
   claim cross_difference(points, first, second, beat) == cross_difference(
     strand(points, first.prime, beat),
-    Piece { ..first, level: first.level - 1 },
+    Factor { ..first, level: first.level - 1 },
     second,
     0,
   )
 
-  lower = Piece { ..first, level: first.level - 1 }
+  lower = Factor { ..first, level: first.level - 1 }
   order = lower.order() * second.order()
   prove first.order() == first.prime * lower.order()
     and first.period() == first.prime * lower.period()
@@ -143,8 +143,8 @@ proof fn holds_in_a_cycle_of_two_primes(
   points: [Int],
   offsets: [Int],
   cycle: Int,
-  first: Piece,
-  second: Piece,
+  first: Factor,
+  second: Factor,
   beat: Int,
 ) {
   require tiles(points, offsets, cycle), has_only_primes(cycle, first.prime, second.prime)
@@ -167,7 +167,7 @@ proof fn holds_in_a_cycle_of_two_primes(
       strand_inherits(points, offsets, cycle, prime, beat, second)
       strand_has_the_level_below(points, prime, first.level, beat)
 
-      lower = Piece { ..first, level: first.level - 1 }
+      lower = Factor { ..first, level: first.level - 1 }
       holds_in_a_cycle_of_two_primes(
         shorter,
         strand(offsets, prime, offsets[0]),
@@ -180,13 +180,13 @@ proof fn holds_in_a_cycle_of_two_primes(
   }
 }
 
-proof fn scaled_is_one_strand(points: [Int], factor: Int) {
-  require factor >= 1
-  claim is_one_strand(scaled(points, factor), factor, 0)
-    and strand(scaled(points, factor), factor, 0) == points
+proof fn scaled_is_one_strand(points: [Int], multiplier: Int) {
+  require multiplier >= 1
+  claim is_one_strand(scaled(points, multiplier), multiplier, 0)
+    and strand(scaled(points, multiplier), multiplier, 0) == points
 
   prove every point in points {
-    divides(factor, factor * point) and factor * point / factor == point
+    divides(multiplier, multiplier * point) and multiplier * point / multiplier == point
   }
 }
 
@@ -194,8 +194,8 @@ proof fn holds_in_any_cycle(
   points: [Int],
   offsets: [Int],
   cycle: Int,
-  first: Piece,
-  second: Piece,
+  first: Factor,
+  second: Factor,
   beat: Int,
 ) {
   require tiles(points, offsets, cycle), has_only_primes(points.size, first.prime, second.prime)
@@ -217,7 +217,7 @@ proof fn holds_in_any_cycle(
   }
 }
 
-proof fn product_has_two_primes(first: Piece, second: Piece) {
+proof fn product_has_two_primes(first: Factor, second: Factor) {
   require is_prime(first.prime),
     is_prime(second.prime),
     first.prime < second.prime,
@@ -243,12 +243,12 @@ pub proof fn has_the_product(
   points: [Int],
   offsets: [Int],
   cycle: Int,
-  first: Piece,
-  second: Piece,
+  first: Factor,
+  second: Factor,
 ) {
   require tiles(points, offsets, cycle), primes_of(points.size) == [first.prime, second.prime]
   require first.is_shared(points, cycle), second.is_shared(points, cycle)
-  claim has_piece(points, first.order() * second.order())
+  claim has_factor(points, first.order() * second.order())
 
   order = first.order() * second.order()
   product_has_two_primes(first, second)
