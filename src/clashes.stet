@@ -8,7 +8,7 @@ part proofs/clashes
 
 import ./canon { is_canon }
 import ./entries { hit }
-import ./obstacles { canon_is_a_tiling, starts_of }
+import ./obstacles { canon_is_a_tiling, entries_of }
 import ./rhythm { Cycle, Rhythm, distance, steps_between }
 import ./theory/arithmetic { divides }
 import ./theory/dilation { scaled }

@@ -1,7 +1,7 @@
 import ./model
 
-fn pattern_of(marks: [Bool]) -> List<u8> {
-  marks.map(is_hit => if is_hit { hit } else { rest })
+fn marks_of(hits: [Bool]) -> List<u8> {
+  hits.map(is_hit => if is_hit { hit } else { rest })
 }
 
 expect entry_beats(".x..xx") == [1, 4, 5]
@@ -10,19 +10,19 @@ expect earliest_rotation("x..x.x", [3]) == "x.xx..".bytes
 expect earliest_rotation("..xx.x", [2]) == "x.x..x".bytes
 
 test "the earliest rotation is the model's first" (first: Bool, others: List<Bool>) {
-  entries = pattern_of([first] + others)
-  expect entry_beats(earliest_rotation(entries))
-    == model.first_rotation(entries.size, entry_beats(entries))
+  marks = marks_of([first] + others)
+  expect entry_beats(earliest_rotation(marks))
+    == model.first_rotation(marks.size, entry_beats(marks))
 }
 
 test "the earliest rotation that keeps some named entries is the model's first" {
   size = each(1..=8)
   for pattern in 1..(1 << size) {
-    entries = pattern_of(List.filled_by(size, beat => ((pattern >> beat) & 1) == 1))
+    marks = marks_of(List.filled_by(size, beat => ((pattern >> beat) & 1) == 1))
     for kept in 0..(1 << size) {
       named = model.beats_of(pattern & kept)
-      expect entry_beats(earliest_rotation(entries, named))
-        == model.first_rotation(size, entry_beats(entries), named)
+      expect entry_beats(earliest_rotation(marks, named))
+        == model.first_rotation(size, entry_beats(marks), named)
     }
   }
 }

@@ -43,6 +43,6 @@ pub fn Guide.has(self, entry: Int) -> Bool {
 }
 
 // Says whether a voice enters on each of the guide's beats, and on no other.
-pub spec fn Guide.matches(self, entries: [u8]) -> Bool {
-  every entry in 0..entries.size { (entries[entry] == hit) == @has(entry) }
+pub spec fn Guide.matches(self, marks: [u8]) -> Bool {
+  every entry in 0..marks.size { (marks[entry] == hit) == @has(entry) }
 }

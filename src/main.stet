@@ -53,11 +53,11 @@ Printer is Findings {
     flush()
   }
 
-  fn canon(self, number: Int, entries: [u8]) {
-    claim report.print_grid(@rhythm, number, entries) called and report.print_grid.calls.size == 1
+  fn canon(self, number: Int, marks: [u8]) {
+    claim report.print_grid(@rhythm, number, marks) called and report.print_grid.calls.size == 1
 
     Console.print("")
-    report.print_grid(@rhythm, number, entries)
+    report.print_grid(@rhythm, number, marks)
     flush()
   }
 }
@@ -128,15 +128,13 @@ fn main() -> u8 {
   }
 
   // Every grid is a canon of that rhythm.
-  claim before report.print_grid(drawn, _, entries) {
-    Rhythm.new(_, _) returned drawn and is_canon(drawn, entries)
+  claim before report.print_grid(drawn, _, marks) {
+    Rhythm.new(_, _) returned drawn and is_canon(drawn, marks)
   }
 
   // It has a voice entering on each beat that was named.
-  claim before report.print_grid(_, _, entries) {
-    any cli.read<Options>(_, _, _, _, _) returned asked {
-      has_entries(entries, asked.named_entries)
-    }
+  claim before report.print_grid(_, _, marks) {
+    any cli.read<Options>(_, _, _, _, _) returned asked { has_entries(marks, asked.named_entries) }
   }
 
   // The exit code and the last words follow the verdict.

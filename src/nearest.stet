@@ -49,7 +49,7 @@ spec fn has_no_repeats(offers: [Offer]) -> Bool { offers.all_distinct(offer => o
 spec fn are_all_at(offers: [Offer], mine: Rhythm, changes: Int) -> Bool {
   every offer in offers {
     could_offer(mine, offer.rhythm)
-      and is_canon(offer.rhythm, offer.entries)
+      and is_canon(offer.rhythm, offer.canon)
       and changes_between(mine, offer.rhythm) == changes
   }
 }
@@ -233,7 +233,7 @@ fn try_each_ending(
   claim every offer in offers {
     (old offers).has(offer)
       or (could_offer(mine, offer.rhythm)
-        and is_canon(offer.rhythm, offer.entries)
+        and is_canon(offer.rhythm, offer.canon)
         and is_in_branch(offer.rhythm, mine, start, beat, quota))
   }
 
@@ -278,5 +278,5 @@ fn Quota.after_rest(self, is_mine: Bool) -> Quota? {
 fn try_rhythm(edit offers: List<Offer>, mine: Rhythm, sieve: Sieve, rhythm: Rhythm) {
   stop_if_time_is_up()
   if sieve.rules_out(rhythm) { return }
-  if first_canon(rhythm) is some(entries) { offers.push(Offer(mine, rhythm, entries)) }
+  if first_canon(rhythm) is some(canon) { offers.push(Offer(mine, rhythm, canon)) }
 }

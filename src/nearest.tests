@@ -20,7 +20,7 @@ fn expect_as_modeled(cycle: Int, mine: [Int]) {
 
   expect model.nearest(cycle, mine) == (changes, beats_of_each(offers)) and ending == :all_listed
   for offer in offers {
-    expect model.is_canon(cycle, offer.rhythm.beats, entry_beats(offer.entries))
+    expect model.is_canon(cycle, offer.rhythm.beats, entry_beats(offer.canon))
   }
 }
 

@@ -3,18 +3,18 @@ import ./rhythm { Rhythm, distance }
 
 pub type Offer {
   pub readonly rhythm: Rhythm,
-  pub readonly entries: List<u8>,
+  pub readonly canon: List<u8>,
   // These are worked out as each offer is found, since sorting may come after the time limit.
   strikes_apart: Int,
   drift: Int,
 }
 
-pub fn Offer.new(mine: Rhythm, take rhythm: Rhythm, take entries: List<u8>) -> Offer {
+pub fn Offer.new(mine: Rhythm, take rhythm: Rhythm, take canon: List<u8>) -> Offer {
   require rhythm.cycle == mine.cycle
 
   strikes_apart = (rhythm.beats.size - mine.beats.size).abs()
   drift = drift_from(mine, rhythm) + drift_from(rhythm, mine)
-  Offer { rhythm, entries, strikes_apart, drift }
+  Offer { rhythm, canon, strikes_apart, drift }
 }
 
 // Adds up how far each strike is from the other rhythm's closest. One that they share adds nothing.

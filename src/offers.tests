@@ -1,6 +1,6 @@
 import ./model
 
-// These tests don't look at the entries.
+// These tests don't look at the canon.
 fn offer_of(cycle: Int, mine: [Int], beats: [Int]) -> Offer {
   Offer(Rhythm(cycle, mine), Rhythm(cycle, beats), [])
 }

@@ -51,7 +51,7 @@ fn voice_row(rhythm: Rhythm, entry: Int) -> List<u8> {
   row
 }
 
-fn marks(rhythm: Rhythm, entry: Int) -> Text {
+fn row_text(rhythm: Rhythm, entry: Int) -> Text {
   require 0 <= entry < rhythm.cycle
   claim result.size == rhythm.cycle
   claim every beat in 0..rhythm.cycle {
@@ -92,7 +92,7 @@ fn labeled_row(rhythm: Rhythm, entry: Int, label_width: Int) -> Text {
   claim shows_voice(result, rhythm, entry)
 
   proof larger_is_no_shorter(entry, rhythm.cycle - 1)
-  "{"{entry}".pad_start(label_width)}  {marks(rhythm, entry)}"
+  "{"{entry}".pad_start(label_width)}  {row_text(rhythm, entry)}"
 }
 
 // Prints a line at a time, since a grid can be as large as the cycle squared.
@@ -105,16 +105,16 @@ pub fn print_grid(rhythm: Rhythm, number: Int, canon: [u8]) {
     shows_voice(Console.print.calls[above + i].args.t, rhythm, entry)
   }
 
-  starts = entry_beats(canon)
-  Console.print("Canon {number}: enter on {spaced(starts)}")
+  entries = entry_beats(canon)
+  Console.print("Canon {number}: enter on {spaced(entries)}")
 
   label_width = "{rhythm.cycle - 1}".size + 2
   indent = " ".repeat(label_width)
   for line in ruler(rhythm.cycle) { Console.print("{indent}  {line}") }
-  for done, entry in starts {
+  for done, entry in entries {
     invariant Console.print.calls.size == above + done
     invariant every i in 0..done {
-      shows_voice(Console.print.calls[above + i].args.t, rhythm, starts[i])
+      shows_voice(Console.print.calls[above + i].args.t, rhythm, entries[i])
     }
 
     Console.print(labeled_row(rhythm, entry, label_width))
@@ -187,7 +187,7 @@ pub fn print_nearest(mine: Rhythm, nearest: Nearest) {
       Console.print("Time ran out before a nearby rhythm was found. Try a longer --time-limit.")
     :found(changes, offers, ending) => {
       Console.print("Nearest rhythms with a canon, {changes.with_noun("change")} away:")
-      Console.print("  {marks(mine, 0)}  yours")
+      Console.print("  {row_text(mine, 0)}  yours")
       for done, offer in offers {
         invariant Console.print.calls.size == 2 + done
         invariant every i in 0..done { Console.print.calls[2 + i].args.t == offer_line(offers[i]) }
@@ -205,8 +205,8 @@ fn offer_line(offer: Offer) -> Text {
     result.get(2 + beat) == if offer.rhythm.beats.has(beat) { hit } else { rest }
   }
 
-  starts = entry_beats(offer.entries)
-  "  {marks(offer.rhythm, 0)}  {spaced(offer.rhythm.beats)}, enter on {spaced(starts)}"
+  entries = entry_beats(offer.canon)
+  "  {row_text(offer.rhythm, 0)}  {spaced(offer.rhythm.beats)}, enter on {spaced(entries)}"
 }
 
 fn last_words(count: Int, ending: Ending) -> Text {

@@ -54,8 +54,8 @@ test "the ruler and the labels line up with the rows, however many digits a beat
 test "each column of a printed grid has one strike" {
   for pattern in 1..(1 << 12) {
     beats = model.beats_of(pattern)
-    for starts in model.canons(12, beats) {
-      canon = List.filled_by(12, beat => if starts.has(beat) { hit } else { rest })
+    for entries in model.canons(12, beats) {
+      canon = List.filled_by(12, beat => if entries.has(beat) { hit } else { rest })
       lines = grid_lines(Rhythm(12, beats), canon)
       for beat in 0..12 { expect lines[3..].count(row => row[6 + beat] == 'x') == 1 }
     }

@@ -63,14 +63,14 @@ spec fn is_postponed(target: [u8], choices: [Choice], fixed_count: Int) -> Bool 
 
 pub spec fn Search.rhythm(self) -> Rhythm { @board.rhythm }
 
-// Says whether the search has yet to get past these entries.
+// Says whether the search has yet to get past the target.
 pub spec fn Search.is_ahead(self, target: [u8]) -> Bool {
   not @is_finished
     and has_entries(target, @fixed)
     and (follows(target, @choices) or is_postponed(target, @choices, @fixed.size))
 }
 
-// Says whether these are the guide's entries, and every choice so far agrees with them.
+// Says whether the target has just the guide's entries, and every choice so far agrees with it.
 pub spec fn Search.is_heading_for(self, target: [u8]) -> Bool {
   @guide.matches(target)
     and not @is_finished
@@ -95,9 +95,7 @@ pub fn Search.new(clashes: Clashes, guide: Guide, fixed: [Int]) -> Search {
 
 pub fn Search.step(edit self) -> Step {
   claim identical(@rhythm(), (old self).rhythm()) and @fixed == old @fixed
-  claim if result is :found(entries) {
-    is_canon(@rhythm(), entries) and has_entries(entries, @fixed)
-  }
+  claim if result is :found(marks) { is_canon(@rhythm(), marks) and has_entries(marks, @fixed) }
 
   // The search never gets past a canon without finding it, or finishes with one still ahead.
   claim every target: List<u8> {
@@ -133,7 +131,7 @@ pub fn Search.step(edit self) -> Step {
   if not @board.catch_up() { return :searching }
 
   gap = @board.hardest_gap() else {
-    canon = @entry_pattern()
+    canon = @entry_marks()
     proof full_board_is_a_canon(@board, @choices, canon)
     prove every target: List<u8> {
       if is_canon(@rhythm(), target) and follows(target, @choices) { target == canon }
@@ -159,22 +157,22 @@ pub fn Search.step(edit self) -> Step {
   :searching
 }
 
-spec fn marks_voices(pattern: [u8], choices: [Choice]) -> Bool {
-  every entry, mark in pattern {
+spec fn marks_voices(marks: [u8], choices: [Choice]) -> Bool {
+  every entry, mark in marks {
     mark
       == if any choice in choices { choice.enters and choice.entry == entry } { hit } else { rest }
   }
 }
 
-fn Search.entry_pattern(self) -> List<u8> {
+fn Search.entry_marks(self) -> List<u8> {
   claim result.size == @board.rhythm.cycle and marks_voices(result, @choices)
 
-  var pattern = List.filled(@board.rhythm.cycle, rest)
+  var marks = List.filled(@board.rhythm.cycle, rest)
   for choice in @choices {
-    if choice.enters { pattern[choice.entry] = hit }
+    if choice.enters { marks[choice.entry] = hit }
   }
 
-  pattern
+  marks
 }
 
 // Takes out the latest voice, and rules out its entry. If only the fixed voices are left, the

@@ -5,7 +5,7 @@
 part proofs/sieve
 
 import ./canon { has_no_canon, is_canon }
-import ./obstacles { canon_is_a_tiling, starts_of }
+import ./obstacles { canon_is_a_tiling, entries_of }
 import ./primes { powers_dividing, prime_factors }
 import ./rhythm { Cycle, Rhythm }
 import ./theory/arithmetic { divides }

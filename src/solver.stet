@@ -16,7 +16,7 @@ pub data OutputLost { reason: FsError }
 // Receives results as they're found, since a rhythm can have millions of canons.
 pub port Findings {
   factors(dividing: [Int], others: [Int]) fails OutputLost
-  canon(number: Int, entries: [u8]) fails OutputLost
+  canon(number: Int, marks: [u8]) fails OutputLost
 }
 
 pub type CanonLimit = Int where it >= 1

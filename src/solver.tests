@@ -8,7 +8,7 @@ type Collector { canons: List<List<Int>> = [] }
 
 Collector is Findings {
   fn factors(self, _dividing: [Int], _others: [Int]) {}
-  fn canon(edit self, _number: Int, pattern: [u8]) { @canons.push(entry_beats(pattern)) }
+  fn canon(edit self, _number: Int, marks: [u8]) { @canons.push(entry_beats(marks)) }
 }
 
 // Returns the verdict, and the canons that were listed, sorted.
@@ -55,7 +55,7 @@ test "every limit lists just that many, for every rhythm in a short cycle" {
     canons = model.canons(cycle, beats)
     for most in 1..=canons.size {
       (verdict, listed) = run(Rhythm(cycle, beats), max_canons: most)
-      expect listed.size == most and listed.all(starts => canons.has(starts))
+      expect listed.size == most and listed.all(entries => canons.has(entries))
       expect verdict == if most < canons.size { :enough(most) } else { :all_listed(most) }
     }
   }
@@ -78,7 +78,7 @@ fn expect_fitting_canons(cycle: Int, beats: [Int], named: [Int]) {
 
   for most in 1..=canons.size {
     (ending, some_listed) = run(rhythm, max_canons: most, named: named)
-    expect some_listed.size == most and some_listed.all(starts => canons.has(starts))
+    expect some_listed.size == most and some_listed.all(entries => canons.has(entries))
     expect ending == if most < canons.size { :enough(most) } else { :all_listed(most) }
   }
 }

@@ -97,7 +97,7 @@ fn expect_as_modeled(cycle: Int, beats: [Int]) {
 
   canons = model.canons(cycle, beats)
   expect text_after("enter on ", run.stdout).sorted()
-    == canons.map(starts => spaced(starts)).sorted()
+    == canons.map(entries => spaced(entries)).sorted()
   expect run.exit_code == if canons.is_empty() { 1 } else { 0 }
   expect run.stdout.contains("No canon is possible") == canons.is_empty()
 }

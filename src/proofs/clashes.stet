@@ -33,22 +33,22 @@ proof fn canon_lacks_the_multiple(rhythm: Rhythm, target: [u8], steps: Int, mult
   claim not has_voices_apart(target, steps * multiplier % rhythm.cycle)
 
   cycle = rhythm.cycle
-  starts = starts_of(target)
+  entries = entries_of(target)
   spread = scaled(rhythm.beats, multiplier)
   canon_is_a_tiling(rhythm, target)
-  tiling.sizes_multiply(rhythm.beats, starts, cycle)
+  tiling.sizes_multiply(rhythm.beats, entries, cycle)
   prove every prime in 2..=multiplier {
     not (is_prime_factor(prime, multiplier) and divides(prime, rhythm.beats.size))
   } by {
     arithmetic.divides_is_transitive(prime, rhythm.beats.size, cycle)
   }
 
-  dilation.scaling_tiles(rhythm.beats, multiplier, starts, cycle)
-  tiling.roles_can_swap(spread, starts, cycle)
+  dilation.scaling_tiles(rhythm.beats, multiplier, entries, cycle)
+  tiling.roles_can_swap(spread, entries, cycle)
   prove every high in rhythm.beats {
     every low in rhythm.beats {
-      every first in starts {
-        every second in starts {
+      every first in entries {
+        every second in entries {
           if steps == steps_between(low, high, cycle)
               and steps * multiplier % cycle == steps_between(first, second, cycle) {
             first == second
@@ -58,7 +58,7 @@ proof fn canon_lacks_the_multiple(rhythm: Rhythm, target: [u8], steps: Int, mult
     }
   } by {
     strands.no_gap_is_shared(
-      starts,
+      entries,
       spread,
       cycle,
       first,

@@ -1,12 +1,12 @@
-// Rotation is an equivalence, and each of its classes has just one earliest pattern with the named
+// Rotation is an equivalence, and each of its classes has just one earliest member with the named
 // entries, if it has any.
 part of entries
 
-proof fn rotations_add(pattern: [u8], first: Int, second: Int) {
-  require 0 <= first < pattern.size, 0 <= second < pattern.size
-  claim rotated(rotated(pattern, first), second) == rotated(
-    pattern,
-    if first + second < pattern.size { first + second } else { first + second - pattern.size },
+proof fn rotations_add(marks: [u8], first: Int, second: Int) {
+  require 0 <= first < marks.size, 0 <= second < marks.size
+  claim rotated(rotated(marks, first), second) == rotated(
+    marks,
+    if first + second < marks.size { first + second } else { first + second - marks.size },
   )
 }
 
@@ -36,15 +36,15 @@ proof fn rotation_is_symmetric(a: [u8], b: [u8]) {
   }
 }
 
-proof fn best_rotation_is_earliest(entries: [u8], named: [Int], best: [u8]) {
-  require is_rotation(entries, best), has_entries(best, named)
-  require has_no_earlier_rotation(entries, named, best)
+proof fn best_rotation_is_earliest(marks: [u8], named: [Int], best: [u8]) {
+  require is_rotation(marks, best), has_entries(best, named)
+  require has_no_earlier_rotation(marks, named, best)
   claim is_earliest(best, named)
 
   prove every shift in 0..best.size {
     if has_entries(rotated(best, shift), named) { not best.less(rotated(best, shift)) }
   } by {
-    rotation_is_transitive(entries, best, rotated(best, shift))
+    rotation_is_transitive(marks, best, rotated(best, shift))
   }
 }
 

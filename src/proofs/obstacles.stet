@@ -1,8 +1,8 @@
 // Each obstacle rules out every canon. This ties the program's terms to those of src/theory.
 part of obstacles
 
-pub spec fn starts_of(entries: [u8]) -> List<Int> {
-  range_list(0, entries.size).filter(entry => entries.get(entry) == hit)
+pub spec fn entries_of(marks: [u8]) -> List<Int> {
+  range_list(0, marks.size).filter(entry => marks.get(entry) == hit)
 }
 
 proof fn lands_if_struck(rhythm: Rhythm, entry: Int, beat: Int) {
@@ -10,17 +10,17 @@ proof fn lands_if_struck(rhythm: Rhythm, entry: Int, beat: Int) {
   claim landings(rhythm.beats, rhythm.cycle, beat - entry) == Int(rhythm.strikes(entry, beat))
 }
 
-pub proof fn canon_is_a_tiling(rhythm: Rhythm, entries: [u8]) {
-  require is_canon(rhythm, entries)
-  claim tiles(rhythm.beats, starts_of(entries), rhythm.cycle)
+pub proof fn canon_is_a_tiling(rhythm: Rhythm, marks: [u8]) {
+  require is_canon(rhythm, marks)
+  claim tiles(rhythm.beats, entries_of(marks), rhythm.cycle)
 
   cycle = rhythm.cycle
   every_beat = range_list(0, cycle)
-  prove every beat in 0..cycle { cover(starts_of(entries), rhythm.beats, cycle, beat) == 1 } by {
-    unfold cover(starts_of(entries), rhythm.beats, cycle, beat)
+  prove every beat in 0..cycle { cover(entries_of(marks), rhythm.beats, cycle, beat) == 1 } by {
+    unfold cover(entries_of(marks), rhythm.beats, cycle, beat)
     filter_sum(
       every_beat,
-      entry => entries.get(entry) == hit,
+      entry => marks.get(entry) == hit,
       entry => landings(rhythm.beats, cycle, beat - entry),
     )
     prove every entry in 0..cycle {
@@ -30,14 +30,14 @@ pub proof fn canon_is_a_tiling(rhythm: Rhythm, entries: [u8]) {
     }
 
     prove every voice in 0..cycle {
-      if plays(rhythm, entries, voice, beat) {
-        cover(starts_of(entries), rhythm.beats, cycle, beat) == 1
+      if plays(rhythm, marks, voice, beat) {
+        cover(entries_of(marks), rhythm.beats, cycle, beat) == 1
       }
     } by {
       sum_differs_at(
         every_beat,
         voice,
-        entry => if entries.get(entry) == hit {
+        entry => if marks.get(entry) == hit {
           landings(rhythm.beats, cycle, beat - entry)
         } else {
           0
@@ -47,8 +47,8 @@ pub proof fn canon_is_a_tiling(rhythm: Rhythm, entries: [u8]) {
     }
   }
 
-  unfold tiles(starts_of(entries), rhythm.beats, cycle)
-  tiling.roles_can_swap(starts_of(entries), rhythm.beats, cycle)
+  unfold tiles(entries_of(marks), rhythm.beats, cycle)
+  tiling.roles_can_swap(entries_of(marks), rhythm.beats, cycle)
 }
 
 pub proof fn uneven_has_no_canon(rhythm: Rhythm) {
@@ -57,7 +57,7 @@ pub proof fn uneven_has_no_canon(rhythm: Rhythm) {
 
   prove every target: List<u8> { not is_canon(rhythm, target) } by {
     canon_is_a_tiling(rhythm, target)
-    tiling.sizes_multiply(rhythm.beats, starts_of(target), rhythm.cycle)
+    tiling.sizes_multiply(rhythm.beats, entries_of(target), rhythm.cycle)
   }
 }
 
@@ -96,8 +96,8 @@ proof fn wrong_voice_count_has_no_canon(
   prove lacking == levels.count(level => not has_level(rhythm.beats, prime, level))
   prove every target: List<u8> { not is_canon(rhythm, target) } by {
     canon_is_a_tiling(rhythm, target)
-    tiling.sizes_multiply(rhythm.beats, starts_of(target), rhythm.cycle)
-    t1.lacking_levels_divide_offsets(rhythm.beats, starts_of(target), rhythm.cycle, prime)
+    tiling.sizes_multiply(rhythm.beats, entries_of(target), rhythm.cycle)
+    t1.lacking_levels_divide_offsets(rhythm.beats, entries_of(target), rhythm.cycle, prime)
   }
 }
 
@@ -158,7 +158,7 @@ proof fn lacking_product_has_no_canon(
 
   prove every target: List<u8> { not is_canon(rhythm, target) } by {
     canon_is_a_tiling(rhythm, target)
-    one_lap_tiles(rhythm.beats, starts_of(target), strikes, period, times)
-    t2.has_the_product(rhythm.beats[..strikes], starts_of(target), period, first, second)
+    one_lap_tiles(rhythm.beats, entries_of(target), strikes, period, times)
+    t2.has_the_product(rhythm.beats[..strikes], entries_of(target), period, first, second)
   }
 }

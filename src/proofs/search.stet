@@ -1,15 +1,15 @@
 // What the search may conclude when the board is full, and when it has a gap.
 part of search
 
-proof fn full_board_is_a_canon(board: Board, choices: [Choice], pattern: [u8]) {
+proof fn full_board_is_a_canon(board: Board, choices: [Choice], marks: [u8]) {
   require every choice in choices { 0 <= choice.entry < board.rhythm.cycle }
   require is_tallied(board, choices), voices_keep_apart(board.rhythm, choices)
   require every beat in 0..board.rhythm.cycle { board.strikes[beat] != 0 }
-  require pattern.size == board.rhythm.cycle, marks_voices(pattern, choices)
-  claim is_canon(board.rhythm, pattern)
+  require marks.size == board.rhythm.cycle, marks_voices(marks, choices)
+  claim is_canon(board.rhythm, marks)
 
   rhythm = board.rhythm
-  prove every beat in 0..rhythm.cycle { is_struck(rhythm, pattern, beat) } by {
+  prove every beat in 0..rhythm.cycle { is_struck(rhythm, marks, beat) } by {
     prove any choice in choices { choice.sounds(rhythm, beat) }
   }
 }

@@ -16,9 +16,9 @@ proof fn lacking_too_many_has_no_canon(rhythm: Rhythm, prime: Int) {
     }
   } by {
     canon_is_a_tiling(rhythm, target)
-    tiling.sizes_multiply(rhythm.beats, starts_of(target), rhythm.cycle)
-    t1.lacking_levels_divide_offsets(rhythm.beats, starts_of(target), rhythm.cycle, prime)
-    primality.power_divides(prime, lacking, starts_of(target).size)
+    tiling.sizes_multiply(rhythm.beats, entries_of(target), rhythm.cycle)
+    t1.lacking_levels_divide_offsets(rhythm.beats, entries_of(target), rhythm.cycle, prime)
+    primality.power_divides(prime, lacking, entries_of(target).size)
   }
 }
 
