@@ -5,7 +5,7 @@ import ./entries { has_entries }
 import ./nearest { find_nearest }
 import ./report
 import ./rhythm { Cycle, Rhythm, are_rising, sorted_beats }
-import ./solver { CanonLimit, Findings, OutputLost, Verdict, solve }
+import ./solver { ListLimit, Findings, OutputLost, Verdict, solve }
 import ./timer { Timer }
 
 // Finds the entries at which copies of a rhythm strike every beat of a cycle exactly once.
@@ -16,7 +16,7 @@ data Options {
   // with more than one, a first canon or the verdict may take over a second, unless the cycle's
   // length is a power of two, up to 1,024
   named_entries: List<Int>,
-  max_canons: CanonLimit?,  // stop after this many canons, or nearest rhythms
+  max_listed: ListLimit?,  // stop after this many canons, or nearest rhythms
   // if no canon is possible, offer the nearest rhythms that have one, by dropping, adding or moving
   // the fewest strikes (in cycles of up to 1,024 beats)
   offers_nearest: Bool,
@@ -29,7 +29,7 @@ Options is cli.Cli {
   beats as "BEAT",
   cycle as "-c --cycle LENGTH",
   named_entries as "-e --enter BEAT",
-  max_canons as "-m --max COUNT",
+  max_listed as "-m --max COUNT",
   offers_nearest as "-n --nearest",
   time_limit as "-t --time-limit TIME"
 }
@@ -78,14 +78,14 @@ fn solve_and_print(rhythm: Rhythm, named: [Int], options: Options) -> Verdict {
 
   deadline = Deadline { started: Clock.monotonic(), limit: options.time_limit }
   verdict = with Timer = deadline, Findings = Printer { rhythm } {
-    solve(rhythm, named, options.max_canons)
+    solve(rhythm, named, options.max_listed)
   }
 
   Console.print("\n{report.conclusion(rhythm, verdict)}")
   flush()
 
   if options.offers_nearest and verdict is :obstructed(_) | :nothing_fits {
-    found = with Timer = deadline { find_nearest(rhythm, options.max_canons) }
+    found = with Timer = deadline { find_nearest(rhythm, options.max_listed) }
     Console.print("")
     report.print_nearest(rhythm, found)
     flush()
@@ -123,7 +123,7 @@ fn main() -> u8 {
       given.cycle == asked.cycle
         and given.beats == asked.beats.sorted()
         and kept == asked.named_entries.sorted()
-        and most == asked.max_canons
+        and most == asked.max_listed
     }
   }
 

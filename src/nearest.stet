@@ -9,7 +9,7 @@ import ./obstacles
 import ./offers { Offer, put_in_order }
 import ./rhythm { Rhythm }
 import ./sieve { Sieve }
-import ./solver { CanonLimit, first_canon }
+import ./solver { ListLimit, first_canon }
 import ./theory/arithmetic { divides }
 import ./theory/primality { is_prime }
 import ./timer { OutOfTime, Timer, stop_if_time_is_up }
@@ -19,6 +19,7 @@ pub type Nearest =
   | none_in_time
   | found(changes: Int, offers: List<Offer>, ending: Ending)
 
+// Why the list of offers ends.
 pub type Ending =
   | all_listed   // No offer at that distance is missing.
   | enough       // These are the first of them, as many as were asked for, and there's another.
@@ -68,7 +69,7 @@ spec fn none_is_nearer(mine: Rhythm, changes: Int) -> Bool {
   }
 }
 
-pub fn find_nearest(mine: Rhythm, max_offers: CanonLimit?) -> Nearest {
+pub fn find_nearest(mine: Rhythm, max_offers: ListLimit?) -> Nearest {
   proved require has_no_canon(mine)
 
   // These hold even if time runs out.
@@ -171,7 +172,7 @@ fn add_offers(edit offers: List<Offer>, mine: Rhythm, sizes: [Int], changes: Int
     quota = quota_for(mine, size, changes) else continue
     sieve = Sieve(mine.cycle, size)
     var chosen = List<Int>()
-    try_each_ending(edit offers, mine, is_mine, sieve, edit chosen, 0, quota)
+    try_branch(edit offers, mine, is_mine, sieve, edit chosen, 0, quota)
   }
 }
 
@@ -206,7 +207,7 @@ fn quota_for(mine: Rhythm, size: Int, changes: Int) -> Quota? {
 
 // Tries each rhythm that has the chosen strikes before this beat, and meets the quota from here on.
 // Every branch ends in one, so the timer is never left unread for long.
-fn try_each_ending(
+fn try_branch(
   edit offers: List<Offer>,
   mine: Rhythm,
   is_mine: [Bool],
@@ -253,12 +254,12 @@ fn try_each_ending(
   proof branch_splits(mine, chosen, beat, quota)
   if quota.after_strike(is_mine[beat]) is some(left) {
     chosen.push(beat)
-    try_each_ending(edit offers, mine, is_mine, sieve, edit chosen, beat + 1, left)
+    try_branch(edit offers, mine, is_mine, sieve, edit chosen, beat + 1, left)
     chosen.truncate(chosen.size - 1)
   }
 
   if quota.after_rest(is_mine[beat]) is some(left) {
-    try_each_ending(edit offers, mine, is_mine, sieve, edit chosen, beat + 1, left)
+    try_branch(edit offers, mine, is_mine, sieve, edit chosen, beat + 1, left)
   }
 }
 

@@ -3,7 +3,7 @@ import ./entries { entry_beats }
 import ./helpers { Countdown }
 import ./model
 
-fn run(mine: Rhythm, max_offers: CanonLimit? = none, looks: Int = Int.max_value()) -> Nearest {
+fn run(mine: Rhythm, max_offers: ListLimit? = none, looks: Int = Int.max_value()) -> Nearest {
   with Timer = Countdown { looks_left: looks } { find_nearest(mine, max_offers) }
 }
 

@@ -19,7 +19,8 @@ pub port Findings {
   canon(number: Int, marks: [u8]) fails OutputLost
 }
 
-pub type CanonLimit = Int where it >= 1
+// The most canons or offers that may be listed.
+pub type ListLimit = Int where it >= 1
 
 pub type Verdict =
   | obstructed(Obstacle)          // Division rules out any canon.
@@ -31,7 +32,7 @@ pub type Verdict =
   | out_of_time(count: Int)
 
 // Lists the canons in which a voice enters on each named beat. With none named, that's all of them.
-pub fn solve(rhythm: Rhythm, named: [Int], max_canons: CanonLimit?) -> Verdict {
+pub fn solve(rhythm: Rhythm, named: [Int], max_canons: ListLimit?) -> Verdict {
   proved require are_rising(rhythm.cycle, named)
   claim fails == (Findings.factors failed OutputLost or Findings.canon failed OutputLost)
 
@@ -192,7 +193,7 @@ fn has_collision(rhythm: Rhythm, named: [Int]) -> Bool {
   false
 }
 
-fn list_canons(take listing: Listing, max_canons: CanonLimit?) -> Verdict {
+fn list_canons(take listing: Listing, max_canons: ListLimit?) -> Verdict {
   proved require listing.catalog.listed.is_empty()
 
   var count = 0

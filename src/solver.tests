@@ -14,7 +14,7 @@ Collector is Findings {
 // Returns the verdict, and the canons that were listed, sorted.
 fn run(
   rhythm: Rhythm,
-  max_canons: CanonLimit? = none,
+  max_canons: ListLimit? = none,
   looks: Int = Int.max_value(),
   named: [Int] = [],
 ) -> (Verdict, List<List<Int>>) {
