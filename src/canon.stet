@@ -3,6 +3,7 @@ part proofs/canon
 
 import ./entries { has_entries, hit, is_rotation, rest, rotated }
 import ./rhythm { Rhythm, steps_between }
+import ./theory/tiling { cover, landings, tiles }
 
 pub spec fn is_canon(rhythm: Rhythm, marks: [u8]) -> Bool {
   marks.size == rhythm.cycle

@@ -6,9 +6,8 @@
 // leaves it to its caller to watch the clock.
 part proofs/clashes
 
-import ./canon { is_canon }
+import ./canon { canon_is_a_tiling, entries_of, is_canon }
 import ./entries { hit }
-import ./obstacles { canon_is_a_tiling, entries_of }
 import ./rhythm { Cycle, Rhythm, distance, steps_between }
 import ./theory/arithmetic { divides }
 import ./theory/dilation { scaled }

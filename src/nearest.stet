@@ -7,7 +7,7 @@ part proofs/nearest
 import ./canon { has_no_canon, is_canon }
 import ./obstacles
 import ./offers { Offer, put_in_order }
-import ./rhythm { Rhythm }
+import ./rhythm { Rhythm, are_rising }
 import ./sieve { Sieve }
 import ./solver { ListLimit, first_canon }
 import ./theory/arithmetic { divides }
@@ -220,7 +220,7 @@ fn try_branch(
 
   proved require is_mine.size == mine.cycle
     and every i in 0..mine.cycle { is_mine[i] == mine.beats.has(i) }
-  proved require rises_below(chosen, beat) and quota.is_for(mine, beat)
+  proved require are_rising(beat, chosen) and quota.is_for(mine, beat)
   proved require 1 < chosen.size + quota.keep + quota.fill < mine.cycle
   proved require has_no_repeats(offers)
   proved require every offer in offers { not is_in_branch(offer.rhythm, mine, chosen, beat, quota) }

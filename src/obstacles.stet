@@ -5,8 +5,7 @@
 // apart from Φ1, has to divide A or B.
 part proofs/obstacles
 
-import ./canon { has_no_canon, is_canon, plays }
-import ./entries { hit }
+import ./canon { canon_is_a_tiling, entries_of, has_no_canon, is_canon }
 import ./primes { divisors, powers_dividing, prime_factors }
 import ./rhythm { Rhythm }
 import ./theory/arithmetic { divides }
@@ -16,7 +15,7 @@ import ./theory/primality { is_prime, multiplicity, primes_of }
 import ./theory/prime_powers { has_level }
 import ./theory/t1
 import ./theory/t2 { Factor }
-import ./theory/tiling { cover, landings, tiles }
+import ./theory/tiling
 
 pub type Obstacle =
   // No number of voices strikes as many beats as the cycle has.

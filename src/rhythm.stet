@@ -24,9 +24,9 @@ pub Mistake is Shown {
   }
 }
 
-// Says whether these are beats of the cycle, in rising order and with none repeated.
-pub spec fn are_rising(cycle: Int, beats: [Int]) -> Bool {
-  every beat in beats { 0 <= beat < cycle } and every i in 0..beats.size {
+// Says whether these beats are all before the end, in rising order and with none repeated.
+pub spec fn are_rising(end: Int, beats: [Int]) -> Bool {
+  every beat in beats { 0 <= beat < end } and every i in 0..beats.size {
     every j in 0..i { beats[j] < beats[i] }
   }
 }

@@ -4,8 +4,7 @@
 // just when its strikes, wrapped around a cycle of p^k beats, repeat after p^(k-1).
 part proofs/sieve
 
-import ./canon { has_no_canon, is_canon }
-import ./obstacles { canon_is_a_tiling, entries_of }
+import ./canon { canon_is_a_tiling, entries_of, has_no_canon, is_canon }
 import ./primes { powers_dividing, prime_factors }
 import ./rhythm { Cycle, Rhythm }
 import ./theory/arithmetic { divides }

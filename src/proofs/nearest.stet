@@ -9,12 +9,6 @@ spec fn lists_sizes(mine: Rhythm, sizes: [Int]) -> Bool {
     }
 }
 
-spec fn rises_below(chosen: [Int], limit: Int) -> Bool {
-  every beat in chosen { 0 <= beat < limit } and every i in 0..chosen.size {
-    every j in 0..i { chosen[j] < chosen[i] }
-  }
-}
-
 // Says whether the quota shares out just my strikes and my rests, from this beat on.
 spec fn Quota.is_for(self, mine: Rhythm, beat: Int) -> Bool {
   0 <= beat <= mine.cycle
@@ -101,7 +95,7 @@ proof fn counted_if_there(mine: Rhythm, other: Rhythm, first: Int, beat: Int) {
 }
 
 proof fn branch_has_one_rhythm(only: Rhythm, mine: Rhythm, beat: Int, quota: Quota) {
-  require only.cycle == mine.cycle, rises_below(only.beats, beat)
+  require only.cycle == mine.cycle, are_rising(beat, only.beats)
   require quota.is_for(mine, beat), quota.keep == 0, quota.fill == 0
   claim is_in_branch(only, mine, only.beats, beat, quota)
   claim every other: Rhythm {
@@ -130,7 +124,7 @@ proof fn branch_splits(mine: Rhythm, chosen: [Int], beat: Int, quota: Quota) {
   spec struck = quota.after_strike(mine.beats.has(beat))
   spec silent = quota.after_rest(mine.beats.has(beat))
 
-  require rises_below(chosen, beat), quota.is_for(mine, beat), quota.keep + quota.fill > 0
+  require are_rising(beat, chosen), quota.is_for(mine, beat), quota.keep + quota.fill > 0
 
   claim beat < mine.cycle
   claim if struck is some(left) { left.is_for(mine, beat + 1) }
