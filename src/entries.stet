@@ -43,14 +43,19 @@ pub fn earliest_rotation(marks: [u8], named: [Int] = []) -> List<u8> {
 
   size = marks.size
   twice = marks + marks
+  other_named = named[min(1, named.size)..]
   var best = 0
   for shift in 1..size {
     turned = twice[shift..shift + size]
 
-    // A comparison can run the length of the cycle, and the clock isn't watched here. This leaves
-    // one for each voice, which is far less work than to print the grid.
+    // The clock isn't watched here, so the three tests are ordered for speed. The first takes one
+    // step, and only passes if this shift brings some voice onto the first named beat. So the
+    // others, which can each take the length of the cycle, run at most once for each voice. The
+    // last is slow if many beats are named, and few rotations get that far.
     if named.first() is some(beat) and turned[beat] != hit { continue }
-    if twice[best..best + size] < turned and named.all(beat => turned[beat] == hit) { best = shift }
+    if twice[best..best + size] < turned and other_named.all(beat => turned[beat] == hit) {
+      best = shift
+    }
   }
 
   copy twice[best..best + size]
