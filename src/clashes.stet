@@ -76,12 +76,8 @@ pub fn Clashes.step(edit self) {
   claim identical(@rhythm, old @rhythm)
 
   first = @rhythm.beats[@strikes_done]
-  for j, second in @rhythm.beats {
+  for second in @rhythm.beats {
     invariant every steps in @distances { 0 <= steps < @rhythm.cycle and is_clash(@rhythm, steps) }
-    invariant every steps in old @distances { @distances.has(steps) }
-    invariant every beat in @rhythm.beats[..j] {
-      @distances.has(steps_between(beat, first, @rhythm.cycle))
-    }
 
     @distances.add(distance(second, first, @rhythm.cycle))
   }

@@ -72,7 +72,6 @@ pub fn Listing.next_canon(edit self) -> List<u8>? {
   }
 
   loop {
-    invariant not (Timer.is_up() returned true)
     invariant identical(@rhythm(), (old self).rhythm()) and identical(@catalog, old @catalog)
 
     stop_if_time_is_up()

@@ -54,7 +54,5 @@ proof fn wrapping_changes_nothing(exponent: Int, degree: Int) {
   require degree >= 1
   claim every other in 0..degree {
     divides(degree, other - exponent.floor_mod(degree)) == divides(degree, other - exponent)
-  } by {
-    arithmetic.divides_both_or_neither(degree, other - exponent.floor_mod(degree), other - exponent)
   }
 }

@@ -142,7 +142,6 @@ proof fn divisor_is_a_product(primes: [Int], prime: Int, divisor: Int, number: I
   rest = divisor / power
   primality.power_divides(prime, exponent, divisor)
   primality.power_divides(prime, exponent + 1, divisor)
-  primality.power_divides(prime, exponent, number)
   arithmetic.divides_is_transitive(power, divisor, number)
   arithmetic.common_factor_cancels(power, prime, rest)
   arithmetic.divides_multiple(rest, power, divisor)

@@ -26,7 +26,5 @@ proof fn one_more_landing(beats: [Int], beat: Int, cycle: Int) {
   require beat >= 0, cycle >= 1
   claim every i in 0..cycle {
     landings(beats + [beat], cycle, i) == landings(beats, cycle, i) + Int(i == beat % cycle)
-  } by {
-    prove divides(cycle, i - beat) == (i == beat % cycle)
   }
 }

@@ -101,12 +101,7 @@ proof fn scaled_covers_evenly(
   } by {
     has_each_missing_prime(multiplier, points.size, other)
     prime_divides_a_factor(other, order, missing)
-    primality.power_has_one_prime(prime, exponent, other)
-    if divides(other, multiplier) {
-      divides_sum(other, lifted, multiplier)
-    } else {
-      divides_sum(other, lifted, order * missing)
-    }
+    if not divides(other, multiplier) { divides_sum(other, lifted, order * missing) }
   }
 
   dilation.scaling_tiles(points, lifted, offsets, cycle)
@@ -116,7 +111,6 @@ proof fn scaled_covers_evenly(
     landings(offsets, order, beat - multiplier * point)
       == landings(offsets, order, beat - lifted * point)
   } by {
-    divides_multiple(order, missing * point, lifted * point - multiplier * point)
     landings_repeat(offsets, order, beat - multiplier * point, beat - lifted * point)
   }
 }

@@ -42,7 +42,6 @@ pub proof fn strand_landings(points: [Int], stride: Int, start: Int, cycle: Int,
     rest = points[..points.size - 1]
     strand_landings(rest, stride, start, cycle, beat)
     unfold landings(strand(rest, stride, start), cycle, beat)
-    unfold landings(rest, stride * cycle, start + stride * beat)
     if divides(stride, last - start) {
       common_factor_cancels(stride, cycle, beat - (last - start) / stride)
     }
@@ -107,17 +106,8 @@ proof fn only_strand_landings(points: [Int], prime: Int, start: Int, order: Int,
     divides(order, beat - (point - start) / prime) == divides(order, start + prime * beat - point)
   } by {
     apart = beat - (point - start) / prime
-    prove prime * apart == start + prime * beat - point
-    if divides(order, apart) { divides_product(order, apart, prime) }
-    if divides(order, prime * apart) {
-      divides_product(order, prime * apart, undo)
-      divides_product(order, prime * undo - 1, apart)
-      divides_both_or_neither(order, prime * apart * undo, apart)
-    }
+    if divides(order, prime * apart) { divides_both_or_neither(order, prime * apart * undo, apart) }
   }
-
-  unfold landings(strand(points, prime, start), order, beat)
-  unfold landings(points, order, start + prime * beat)
 }
 
 pub proof fn only_strand_has_same_levels(points: [Int], p: Int, start: Int, q: Int, level: Int) {
@@ -230,7 +220,6 @@ pub proof fn one_list_is_one_strand(points: [Int], offsets: [Int], cycle: Int, p
       }
     }
   } by {
-    unit_is_coprime(c - d, points.size, cycle, p, q)
     unit_is_coprime(a - b, offsets.size, cycle, p, q)
     scaling_tiles(points, c - d, offsets, cycle)
     roles_can_swap(scaled(points, c - d), offsets, cycle)

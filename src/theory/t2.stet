@@ -71,7 +71,6 @@ proof fn strand_inherits(
   if is_one_strand(offsets, prime, offsets[0]) {
     roles_can_swap(points, offsets, cycle)
     strands_tile(offsets, points, cycle, prime, offsets[0], start)
-    roles_can_swap(partner, shorter, cycle / prime)
     just_one_has_the_level(points, offsets, cycle, other.prime, other.level)
     only_strand_has_same_levels(offsets, prime, offsets[0], other.prime, other.level)
 

@@ -78,7 +78,6 @@ proof fn is_in_one_lap(short: Int, laps: Int, number: Int) {
   if divides(short, number) {
     quotient = number / short
     its_lap = quotient.floor_mod(laps)
-    divides_all_but_remainder(laps, quotient)
     prove every lap in 0..laps {
       divides(short * laps, number - lap * short) == (lap == its_lap)
     }
@@ -159,8 +158,6 @@ pub proof fn all_land_on_one_beat(points: [Int], beat: Int) {
 
 pub proof fn all_cover_one_beat(points: [Int], offsets: [Int], beat: Int) {
   claim cover(points, offsets, 1, beat) == points.size * offsets.size
-
-  prove every point in points { landings(offsets, 1, beat - point) == offsets.size }
 }
 
 pub proof fn sizes_multiply(points: [Int], offsets: [Int], cycle: Int) {
