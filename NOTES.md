@@ -43,8 +43,6 @@ None.
   pattern, and says how many times that's played.
 - A cycle can have up to 2^48 beats. If the machine refuses the memory to search it, the command
   says so and gives no verdict.
-- With `--enter`, a rhythm that only a full search could rule out is told that no canon has these
-  entries, and not that it's impossible.
 - My voices are checked for a collision after the factors, and within the time limit. So with
   `--time-limit 0s`, time runs out first.
 - `--nearest` is refused in a cycle of more than 1,024 beats even if the rhythm has a canon, and

@@ -1,12 +1,16 @@
 # interlock
 
-Finds the entry times at which copies of one rhythm strike every beat of a cycle exactly once. It
-treats the rhythm as a polynomial, tests which cyclotomic factors divide it, and searches for entries
-if those don't rule them out. It prints each canon as a grid, or explains the obstacle.
+This command is for a musician who wants several voices to play the same rhythm, staggered so that
+they never collide and never leave a gap. The voices loop over a *cycle* of beats, and each has its
+own *entry*, which is the beat on which it starts the rhythm. If every beat of the cycle is then
+struck by exactly one voice, they make a *canon*.
 
-## Running it
-Build it with `stet release -o out/interlock`. Give it the cycle's length and the struck beats, which
-count from 0.
+You give a rhythm and the length of its cycle. The command prints each canon as a grid, or explains
+why there is none.
+
+## Finding canons
+Build it with `stet release -o out/interlock`. Then give it the cycle's length and the beats that your
+rhythm strikes, which count from 0.
 
     $ out/interlock --cycle 12 0 1 5
     Rhythm:      0 1 5 in a cycle of 12
@@ -25,85 +29,45 @@ count from 0.
 
     That's the only canon, apart from its rotations.
 
-Each row is a voice, labeled with its entry, and wraps around the end of the cycle.
+So four voices can play this rhythm, entering on beats 0, 3, 6 and 9. Each row is a voice, labeled
+with its entry, and wraps around the end of the cycle. Moving all the entries by the same amount gives
+a *rotation* of the canon, which isn't listed again.
+
+You don't need the lines about the polynomial to play the canon. The command writes your rhythm as a
+polynomial, and tests which of the cycle's cyclotomic factors, written Φ2, Φ3 and so on, divide it.
+That rules out most impossible rhythms without a search.
 
     $ out/interlock --cycle 12 0 1 3 | tail -n 3
     No canon is possible in a cycle of 12.
     The rhythm's polynomial isn't divisible by Φ3, so the entries' has to be.
     That takes a multiple of 3 voices, but the cycle has room for exactly 4.
 
-A rhythm that's ruled out by its strikes or its factors stays so however often you repeat it, and in
-up to 1,024 beats you're told within a second.
-
 For something richer, `--cycle 72 0 8 16 18 26 34` has 36 canons. In six of them, known as Vuza
-canons, neither the rhythm nor the entries repeat within the cycle.
-
-In a cycle of up to 1,024 beats, a rhythm that has a canon gets its first within a second, since the
-search starts with entries that it works out from the factors. There's no such promise for later
-canons, or for a first one in a longer cycle. With more than one `--enter`, it only holds if the
-cycle's length is a power of two.
-
-Some rhythms have millions of canons, so `--max 5` stops after five. The search stops after ten
-seconds, or as `--time-limit 2m` says.
-
-That's time by the clock, so waiting in a pager counts, and a grid is never cut short, so a huge one
-can run far past the limit: one grid of `--cycle 100000 0 1` is 5 GB. Memory has no limit of its own,
-and a long list or a huge cycle can take gigabytes.
-
-| Exit code | Meaning |
-|-|-|
-| 0 | Every canon was listed, or as many as `--max` asked for |
-| 1 | No canon is possible in this cycle, or none has the entries that you named |
-| 2 | The command line has a mistake |
-| 3 | Time ran out first, so there may be canons that weren't listed |
-| 101 | Output was lost, as on a full disk |
-| 102 | Memory ran out |
+canons, neither the rhythm nor the entries repeat within the cycle. Some rhythms have millions of
+canons, so `--max 5` stops after five.
 
 ## When some voices are already playing
 Give `--enter BEAT`, or `-e BEAT`, once for each of them, in any order. Just the canons in which a
-voice enters on every such beat are listed, each with all of its voices, yours included.
+voice enters on every such beat are listed and counted, each with all of its voices. No voice has to
+enter on beat 0 unless you name it, and if several rotations fit, you see the one whose entries come
+earliest.
 
-    $ out/interlock --cycle 16 --enter 7 --enter 2 0 6 10 12
-    Rhythm:      0 6 10 12 in a cycle of 16
-    Polynomial:  1 + x^6 + x^10 + x^12
-    Must enter:  2 7
-    Cyclotomic factors of x^16 - 1, apart from Φ1:
-      that divide it:  Φ4 Φ8
-      that don't:      Φ2 Φ16
-
+    $ out/interlock --cycle 16 --enter 7 --enter 2 0 6 10 12 | grep Canon
     Canon 1: enter on 2 7 10 15
-          0         10
-          0123456789012345
-       2  ..x.....x...x.x.
-       7  .x.x...x.....x..
-      10  x...x.x...x.....
-      15  .....x...x.x...x
 
-    That's the only canon, apart from its rotations.
-
-No voice has to enter on beat 0 unless you name it. If several rotations of a canon fit, it's listed
-once, in the one whose entries come earliest. `--max` and the last line count only the canons that
-fit.
-
-If the cycle's length is a power of two, up to 1,024, you get a first canon or the verdict within a
-second, however many voices you name. In other cycles, more than one `--enter` can use up the time.
-
-A rhythm that's ruled out by its strikes or its factors gets its usual verdict. Otherwise, if no canon
-fits, the exit code is 1 and the verdict is one line.
+A rhythm that's ruled out by its strikes or its factors gets its usual explanation. Otherwise, if no
+canon fits, you're told so in one line.
 
     $ out/interlock --cycle 12 -e 0 -e 2 0 1 5 | tail -n 1
     No canon has these entries: 0 2.
-
-If your own voices collide, that comes at once, with no search. The check goes through each of their
-strikes, so it only takes seconds, or uses up the time, if they have tens of millions between them.
 
 An entry outside the cycle is refused, and so are one that's given twice and `--enter` with
 `--nearest`.
 
 ## When a rhythm is impossible
-With `--nearest`, or `-n`, the verdict is followed by every rhythm that has a canon and takes the
-fewest changes to reach from yours. One change is to drop a strike, add one, or move one to any other
-beat. It works in cycles of up to 1,024 beats, and the exit code stays 1, even if time then runs out.
+With `--nearest`, or `-n`, you're also offered every rhythm that has a canon and takes the fewest
+changes to reach from yours. One change is to drop a strike, add one, or move one to any other beat.
+This works in cycles of up to 1,024 beats.
 
     $ out/interlock --cycle 8 --nearest 0 3 6 | tail -n 9
     Nearest rhythms with a canon, 1 change away:
@@ -124,117 +88,91 @@ then those with the lower beats. For each beat that just one of the two rhythms 
 adds how far it is to the other's closest strike, either way round the cycle. `--max 3` shows the
 first three.
 
-The offers are settled within two seconds for any rhythm in up to 16 beats, and for up to eight
-strikes in up to 32. There's no such promise beyond that, where a rhythm that's several changes from
-a canon can use up the time. One time limit covers the whole run. If it runs out, the offers that
-were found are still listed, and none takes more changes than it has to. Sorting and printing them
-comes after the limit, and takes about half a second for half a million.
+## How long it takes
+| What you wait for | How long | When that holds |
+|-|-|-|
+| The first canon of a rhythm that has one | A second | The cycle has up to 1,024 beats, and there's one `--enter` or none. |
+| For such a rhythm, a canon that fits several `--enter` beats, or word that none does | A second | The cycle's length is a power of two, up to 1,024. |
+| The rejection of a rhythm that its strikes or factors rule out, however often you repeat it | A second | The cycle has up to 1,024 beats. |
+| Word that your own voices collide | No wait | They have fewer than tens of millions of strikes between them. |
+| All the offers | Two seconds | The cycle has up to 16 beats, or up to 32 with at most eight strikes. |
+
+Anything else, including the canons after the first, can use up the time limit. That's ten seconds
+for the whole run, or what you give, as in `--time-limit 2m`. When time runs out you're told so, and
+what was found by then is still listed.
+
+The limit is by the clock, so waiting in a pager counts. Two things can run past it. A grid is never
+cut short, and one grid of `--cycle 100000 0 1` is 5 GB. Offers are sorted and printed after the
+limit, which takes about half a second for half a million. Memory has no limit of its own, and a long
+list or a huge cycle can take gigabytes.
+
+## Exit codes
+| Code | Meaning |
+|-|-|
+| 0 | Every canon was listed, or as many as `--max` asked for. |
+| 1 | No canon is possible, or none has your entries. It stays 1 if time then runs out on the offers. |
+| 2 | The command line has a mistake. |
+| 3 | Time ran out first, so there may be canons that weren't listed. |
+| 101 | Output was lost, as on a full disk. |
+| 102 | Memory ran out. |
 
 ## What's proved
-These hold for every rhythm and cycle, unless the command crashes, as it does if memory runs out. They
-share three gaps, where there are only tests:
-- **Getting an answer.** It's proved that an answer is right, but not that one comes. A run may end
-  with "Time ran out", and nothing is proved about how long it takes or how soon it stops.
-- **Reading what you type.** The proofs start from the beats, cycle and options as they were read.
-- **Putting the answer in words.** The proofs cover what the command decides, and just the parts of
-  the output that "What's printed" names below. The rest is only tested: the numbers after "enter on",
-  the lists of factors, the counts, and closing lines such as "That's all 36 canons".
+The compiler proves these for every rhythm and cycle, unless the command crashes, as it does if memory
+runs out. They say that an answer is right, and not that one comes. They cover what the command
+decides, and only those parts of its output that "What's printed" names.
 
-### Canons
-- In every canon that's listed, each beat of the cycle is struck by exactly one voice.
-- Every canon that's listed has a voice entering on each `--enter` beat.
-- No canon in the list is a rotation of another.
-- If the list is called complete, every canon that fits your `--enter` beats is in it, in one of its
-  rotations. Other rotations may fit too, and aren't shown.
-- No more are listed than `--max` allows. If you're told that there are more, another one fits.
-
-### Verdicts
-- If your rhythm is declared impossible, it has no canon.
-- If you're told that no canon has your entries, none does.
-- A search that's stopped by the time limit never gives either verdict, or calls its list complete.
-- If your own voices collide, no search starts. That you're then told so is only tested.
-- Each cyclotomic factor of the cycle, apart from Φ1, is put in the right list, and nothing else is in
-  either. "Right" is by the command's own test of division. That this agrees with long division is
-  only tested, but no verdict's proof depends on it.
-
-### Offers from `--nearest`
-- Offers are looked for if you ask for them and your rhythm is impossible, and at no other time.
-- With its entries, each offer strikes every beat exactly once.
-- No offer is listed twice, and none is a single strike or every beat.
-- Each offer takes the stated number of changes, and no rhythm that could be offered takes fewer, even
-  if time runs out. The proof counts the strikes that you'd lose or those that you'd gain, whichever
-  are more. That this is the fewest drops, adds and moves is only tested.
-- If the list is called complete, no rhythm at that distance is missing.
-- No more are listed than `--max` allows. If you're told that there are more, there are.
-- You're told that time ran out if it cut the search for offers short, and at no other time.
-- A cycle of prime length is always said to have nothing to offer. That's never said of a cycle that
-  has something.
-
-### What's printed
-- Every grid shows a canon of your rhythm, with a voice entering on each `--enter` beat.
-- Below its title and ruler, a grid has one row for each voice, in order of entry, and nothing else.
-  The rows line up. Each is labeled with its entry, and marks just the beats that its voice strikes.
-- The verdict comes last, apart from any offers. It begins "No canon is possible" if the rhythm was
-  found impossible, and "No canon has" if your entries were ruled out. No other verdict begins so.
-- Each offer that's listed has a line whose pattern marks just its strikes. The line after the offers
-  begins "That's" if their list is complete, and not otherwise.
-- Each time the search checks the clock, all that's been printed has been sent out, even into a pipe.
-
-### Exit codes
-- If the system reports that output was lost, the search stops and the code is 101. Nothing else gives
-  that code.
-- Otherwise, the code is 1 exactly when the rhythm is declared impossible or your entries are ruled
-  out. It's 3 exactly when time stops the search for canons before `--max` is met.
-
-### Where the proofs are
-src/canon.stet defines a canon. The claims are in src/solver.stet for canons and verdicts, in
-src/nearest.stet for offers, and in src/main.stet and src/report.stet for output and exit codes.
-
-The search starts from a guess at the entries, which it works out from the factors. src/search.stet
-proves that if the guess is a canon that fits your `--enter` beats, the search tries no other entries
-until it has found that canon. That the guess is a good one is only tested.
-
-With several `--enter` beats in a power of two up to 1,024, the search also keeps voices from entering
-an odd multiple of a colliding distance apart. src/clashes.stet proves that this loses no canon. That
-it leaves no dead ends is only tested.
-
-src/theory has the mathematics behind the rejections, none of which is assumed or built into the
-command. Each of its files uses only earlier ones in this order: arithmetic, primality, tiling,
-cyclotomic, laps (repeats of a pattern), dilation (Tijdeman's theorem), prime_powers, t1, strands
-(Sands's theorem) and t2. T1 and T2 are Coven and Meyerowitz's two conditions.
+- **Canons.** In each canon that's listed, every beat is struck by exactly one voice, and a voice
+  enters on each `--enter` beat. None is a rotation of another.
+- **Verdicts.** If you're told that your rhythm has no canon, or that none has your entries, that's
+  true. A search that runs out of time says neither. If your own voices collide, no search starts.
+- **Offers.** They're looked for just when you ask and your rhythm is impossible. Each makes a canon
+  with its entries, is listed once, and isn't a single strike or every beat. It takes the stated
+  number of changes, and no rhythm that could be offered takes fewer, even if time runs out. A prime
+  cycle is always said to have nothing to offer, and a cycle that has something never is.
+- **The end of a list.** A list that's called complete has every canon that fits, in one of its
+  rotations, or every offer at that distance. No list is longer than `--max`, and if you're told that
+  there are more, there are. A list that time cut short is never called complete, and time is only
+  blamed if it ran out.
+- **Factors.** Each one apart from Φ1 is put in the right list, by the command's own test of division.
+- **What's printed.** Every grid shows a canon that fits, with one row for each voice, in order of entry.
+  The rows line up, and each has its entry and marks just the beats that its voice strikes. An offer's
+  line marks just its strikes. The verdict comes last, apart from any offers, and begins "No canon is
+  possible" or "No canon has" just when that's what was found. The line after the offers begins
+  "That's" just when their list is complete. Each time the search checks the clock, all that's been
+  printed has been sent out, even into a pipe.
+- **Exit codes.** The code is 101 just when the system reports lost output, which stops the search.
+  Otherwise it's 1 just when your rhythm or your entries were ruled out, and 3 just when time stopped
+  the search for canons before `--max` was met.
 
 ## What's only tested
-- That the factors agree with schoolbook long division, and are printed once each, in rising order.
-- That the search finishes if it's given the time, and that division catches the impossible rhythms
-  that it should. The second is compared with brute force for every rhythm in cycles of up to 14
-  beats, and for six strikes in 24.
-- That division rules out a rhythm's repeats if it rules out the rhythm. That's tried for every rhythm
-  in up to 12 beats, played up to seven times, and for drawn ones with any repeats in up to 1,024.
-  That it takes under a second is tested on the real clock.
-- That a first canon comes within a second, in up to 1,024 beats. That's tested by counting steps, on
-  drawn rhythms in every such cycle, and on the real clock, with 1 to 1,024 strikes. Both are tried
-  with one `--enter` and with none. That the entries from the factors are a canon whenever there is
-  one rests on published theorems, which src/guide.stet names. They aren't proved here, and no
-  verdict depends on them.
-- That several `--enter` beats get a first canon or the verdict within a second, in a power of two up
-  to 1,024. That's tested by counting steps, on drawn rhythms and voices in every such cycle, and on
-  the real clock, with 2 to 1,024 voices.
-- That a search stops at its time limit, which is ten seconds by default. That's tested exactly on a
-  fake clock, and to within three seconds on the real one, with up to 50,000 strikes or a billion
-  beats. With `--enter` beats early or late in up to a million, it's tested to within five.
-- That a canon with named entries is shown in its earliest rotation that fits, and that a verdict from
-  the strikes or the factors comes before one on the entries. Both are tried for every rhythm and all
-  entries in cycles of up to 8 beats. That a collision is reported at once is tested on the real clock.
-- That the offers are in order, that `--max` keeps the first of them, and that their count of changes
-  is the fewest drops, adds and moves. They're compared with a model that makes those changes one at a
-  time, for every rhythm in cycles of up to 10 beats, and for drawn ones in up to 16.
-- That an offer's entries are those that are listed first for it, and that its beats and entries are
-  printed as the right numbers.
-- That the offers are settled within two seconds, and that their search stops at the time limit.
-  The first is tested on the real clock, with the rhythm that leaves the most others to try.
-- That the factors and canons that are found are the ones that are printed. They're compared with a
-  plain model's, for every rhythm in cycles of up to 8 beats, and for some in cycles of up to 105.
-- That the numbers in an obstacle's explanation bear it out.
-- That a full disk is noticed, whichever line it fills at.
-- A grid's title and ruler, in cycles of up to 1,001 beats.
-- Reading the command line, the rest of the wording, and the other exit codes.
+- **That an answer comes, and how soon.** The waits and the time limit above are tested on a fake
+  clock or the real one, with drawn rhythms and chosen hard ones. In short cycles, brute force checks
+  that the factors catch the impossible rhythms that they should. The quick first canon rests on
+  published theorems, which src/guide.stet names, but no verdict depends on them.
+- **Which answer you get, where several would be true.** That covers the rotation that's shown, the
+  order of the offers, which of them `--max` keeps, their entries, and which verdict and explanation
+  you're given. Most are compared with a slow model, for every rhythm in short cycles.
+- **That the proofs' arithmetic is the everyday kind.** The test of division is compared with long
+  division. The proof counts changes as the strikes that you'd lose or those that you'd gain,
+  whichever are more, and that's compared with making the changes one at a time.
+- **Reading what you type, and the rest of what's printed.** That includes the numbers after "enter
+  on", the lists of factors, a grid's title and ruler, the counts, the rest of the wording, the other
+  exit codes, and that a full disk is noticed.
+
+## For a programmer
+`stet prove --thorough` checks the proofs, and `stet test --thorough --scripts` runs the tests. NOTES.md
+has the rules that must always hold, and the finer ones that this page leaves out.
+
+| Where | What's there |
+|-|-|
+| src/main.stet, src/report.stet | The command line and the wording, with the claims on output and exit codes |
+| src/solver.stet, src/nearest.stet | The verdict and the offers, with their claims. src/canon.stet defines a canon. |
+| src/obstacles.stet | The reasons that rule a rhythm out without a search |
+| src/listing.stet, src/search.stet | The search for canons |
+| src/proofs, src/theory | Each module's lemmas, and the mathematics behind the rejections, none of which is assumed |
+| src/command | Tests of the whole command, with a file for each topic. A module's own tests are beside it. |
+| test | Scripts that try the built program on the real clock, with one for each promise |
+
+Each file in src/theory uses only earlier ones in this order: arithmetic, primality, tiling,
+cyclotomic, laps (repeats of a pattern), dilation (Tijdeman's theorem), prime_powers, t1, strands
+(Sands's theorem) and t2. T1 and T2 are Coven and Meyerowitz's two conditions.
