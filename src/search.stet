@@ -78,7 +78,7 @@ pub spec fn Search.is_heading_for(self, target: [u8]) -> Bool {
     and follows(target, @choices)
 }
 
-pub fn Search.new(clashes: Clashes, guide: Guide, fixed: [Int]) -> Search {
+pub fn Search.new(clashes: Clashes, take guide: Guide, take fixed: List<Int>) -> Search {
   require clashes.is_complete()
   proved require are_rising(clashes.rhythm.cycle, fixed)
   claim identical(result.rhythm(), clashes.rhythm) and result.fixed == fixed
